@@ -63,7 +63,18 @@ pub fn step(citadel: Citadel, stone: Stone) -> Stone {
 
   surface = citadel.surface_near(next.position, radius) else return next
   normal = (next.position - surface.point) / surface.distance
-  Stone { ..next, position: surface.point + normal * radius }.bounced(normal, surface.is_corner)
+  wedged = Stone { position: stone.position, velocity: Vector {} }
+  freed = next.lifted_to(surface.point + normal * radius) else wedged
+  freed.bounced(normal, surface.is_corner)
+}
+
+// A tick can carry a stone a little way into the ice. It pays in speed for being lifted back out,
+// or else it would get energy from nowhere. This is none if it can't pay, as in a gutter.
+fn Stone.lifted_to(self, position: Vector) -> Stone? {
+  speed_squared = @velocity.dot(@velocity)
+  cost = max(0.0, 2.0 * gravity * (@position.y - position.y))
+  if cost >= speed_squared { return none }
+  Stone { position, velocity: @velocity * (1.0 - cost / speed_squared).sqrt() }
 }
 
 // A stone at each tick of a storm, from 0 to `storm_ticks`.

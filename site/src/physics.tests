@@ -36,6 +36,15 @@ test "a slope throws a stone downhill, and the snow keeps it" {
   expect flight[landing..].all(stone => stone.position == flight[landing].position)
 }
 
+test "a stone that's wedged in a gutter lies quite still" {
+  gutter = Citadel([
+    Building { left: 100.0, right: 200.0, eaves: 400.0, roof: :slope_right, rise: 40.0 },
+    Building { left: 200.0, right: 300.0, eaves: 400.0, roof: :slope_left, rise: 30.0 },
+  ])
+  flight = fly(gutter, Stone { position: Vector { x: 195.0, y: 380.0 }, velocity: Vector {} })
+  expect flight[storm_ticks - 60..].all(stone => stone.position == flight[storm_ticks].position)
+}
+
 test "a stone waits in the cloud for its turn" {
   flight = fly(yard, Stone { position: Vector {}, velocity: Vector { y: 90.0 }, ticks_in_cloud: 5 })
   expect flight[5].position.y == 0.0 and flight[6].position.y > 0.0

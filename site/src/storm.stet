@@ -1,0 +1,94 @@
+// A storm of honest hail. Stones are thrown at random, and kept if they're fair to watch.
+import random { Rng }
+import ./citadel { Citadel, width }
+import ./dice { roll }
+import ./physics { Flight, Stone, fly, is_honest, radius, storm_ticks }
+import ./vector { Vector }
+
+pub const stone_count = 9
+pub type StoneIndex = Int where 0 <= it < stone_count
+
+// The first stone leaves the cloud after a moment's calm, and the rest follow at about this pace.
+const calm_ticks = 40
+const ticks_between_stones = 58
+
+// A harder knock on a corner sends a stone off at an angle that's honest, but looks like a cheat.
+const hardest_corner_knock = 110.0
+
+// When the storm freezes, the stones are at least this far apart, so that each is easy to pick.
+pub const picking_room = 40.0
+
+const throws_a_stone = 120
+
+pub type Storm { pub readonly citadel: Citadel, pub readonly flights: List<Flight> }
+  claim @flights.size == stone_count
+  claim every flight in @flights { is_honest(@citadel, flight) }
+  claim all_stay_apart(@flights)
+
+pub spec fn all_stay_apart(flights: [Flight]) -> Bool {
+  every later, flight in flights {
+    every earlier in 0..later { stay_apart(flight, flights[earlier]) }
+  }
+}
+
+// The laws say nothing of one stone hitting another, so no storm may have two that meet.
+pub fn stay_apart(a: Flight, b: Flight) -> Bool {
+  for tick in 0..=storm_ticks {
+    room = if tick == storm_ticks { picking_room } else { 2.0 * radius }
+    if not (a[tick].position.distance_to(b[tick].position) > room) { return false }
+  }
+
+  true
+}
+
+// The stone never leaves by the side of the scene, and none of its bounces is hard to read.
+pub fn is_watchable(flight: Flight) -> Bool {
+  flight.all(stone => 2.0 * radius <= stone.position.x <= width - 2.0 * radius)
+    and not flight.any(is_hard_corner_knock)
+}
+
+fn is_hard_corner_knock(stone: Stone) -> Bool {
+  stone.knock is some(knock) and knock.is_on_corner and knock.speed > hardest_corner_knock
+}
+
+// A new citadel with its hail. A citadel that leaves no room for all the stones is passed over.
+pub fn generate(edit rng: Rng) -> Storm {
+  loop {
+    if over(citadel.generate(edit rng), edit rng) is some(storm) { return storm }
+  }
+}
+
+fn over(take fortress: Citadel, edit rng: Rng) -> Storm? {
+  var flights = List<Flight>()
+  for turn in 0..stone_count {
+    invariant every flight in flights { is_honest(fortress, flight) }
+    invariant all_stay_apart(flights)
+
+    flights.push(try next_flight(fortress, flights, turn, edit rng))
+  }
+
+  Storm { citadel: fortress, flights }
+}
+
+fn next_flight(fortress: Citadel, others: [Flight], turn: Int, edit rng: Rng) -> Flight? {
+  claim if result is some(flight) {
+    is_honest(fortress, flight) and others.all(other => stay_apart(flight, other))
+  }
+
+  for _ in 0..throws_a_stone {
+    flight = fly(fortress, thrown(turn, edit rng))
+    if is_watchable(flight) and others.all(other => stay_apart(flight, other)) { return flight }
+  }
+
+  none
+}
+
+// A stone starts just above the scene, on its way toward the citadel.
+fn thrown(turn: Int, edit rng: Rng) -> Stone {
+  x = roll(edit rng, 150.0, width - 150.0)
+  Stone {
+    position: Vector { x, y: -2.0 * radius },
+    velocity: Vector { x: roll(edit rng, -70.0, 70.0), y: roll(edit rng, 70.0, 130.0) },
+    ticks_in_cloud: calm_ticks + turn * ticks_between_stones + rng.below(30),
+  }
+}
