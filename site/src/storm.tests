@@ -64,3 +64,20 @@ test "a stone that strays to the side, or hits a corner hard, isn't watchable" {
   flight[9].knock = physics.Knock { normal: Vector { y: -1.0 }, speed: 300.0, is_on_corner: true }
   expect not is_watchable(flight)
 }
+
+// A storm over one wide, flat top at y = 400. Stone 0 drops at `x`, and steps onto the ice from
+// tick
+// 220. Stone 1 does the same at `neighbor`, and the others fall much later, well to the right.
+pub fn staged(x: F64, neighbor: F64) -> Storm {
+  terrace =
+    Citadel([Building { left: 0.0, right: 950.0, eaves: 400.001, roof: :slope_left, rise: 0.001 }])
+  var flights = List<Flight>()
+  for i in 0..stone_count {
+    across = if i == 0 { x } else if i == 1 { neighbor } else { 500.0 + 50.0 * F64(i) }
+    ticks_in_cloud = if i < 2 { 100 } else { 500 }
+    first = Stone { position: Vector { x: across, y: 130.0 }, velocity: Vector {}, ticks_in_cloud }
+    flights.push(fly(terrace, first))
+  }
+
+  Storm { citadel: terrace, flights }
+}

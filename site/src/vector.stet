@@ -6,6 +6,11 @@ pub fn Vector.dot(self, other: Vector) -> F64 { @x * other.x + @y * other.y }
 pub fn Vector.length(self) -> F64 { @dot(self).sqrt() }
 pub fn Vector.distance_to(self, other: Vector) -> F64 { (other - self).length() }
 
+// Unlike `!=`, this is false if the only difference is a NaN.
+pub fn Vector.differs_from(self, other: Vector) -> Bool {
+  @x < other.x or @x > other.x or @y < other.y or @y > other.y
+}
+
 // The point that lies this share of the way to `other`.
 pub fn Vector.toward(self, other: Vector, share: F64) -> Vector { self + (other - self) * share }
 

@@ -14,7 +14,7 @@ pub type Trick =
 
 pub const lift_ticks = 36
 
-// A violation is measured this long after it starts, which is 0.4 seconds.
+// A violation is judged by the 0.4 seconds from its start. After that, later bounces take over.
 pub const evidence_ticks = 48
 
 // Nothing cheats in the first second, while the eye settles, or just before the freeze.
@@ -41,7 +41,7 @@ pub fn Violation.end(self) -> Int {
 
 pub fn Violation.covers(self, tick: Int) -> Bool { @start <= tick < @end() }
 
-pub fn Violation.measured_at(self) -> Int { @start + evidence_ticks }
+pub fn Violation.judged_until(self) -> Int { @start + evidence_ticks }
 
 // A boost changes only the speed of a bounce, and a twist only its direction. A turn is an honest
 // bounce off ice that isn't there yet, and has a knock like any other, so it sounds the same.

@@ -1,0 +1,101 @@
+// The tests that a proposed violation has to pass before anyone is asked to spot it.
+import ./citadel { snow_line, width }
+import ./physics { Flight, Stone, radius }
+import ./vector { Vector }
+import ./violation { Violation }
+
+// The cheat has to be in clear view from this long before its violation, which is 0.2 seconds.
+pub const lead_ticks = 24
+
+// To be in clear view is to be this far inside the scene, and this far from any other stone.
+pub const frame_margin = 40.0
+pub const clearance = 5.0 * radius
+
+// A softer bounce is too small to judge by eye.
+const least_knock = 140.0
+
+// A slow fall is still a fall.
+const least_fall_speed = 30.0
+
+pub fn is_in_frame(point: Vector) -> Bool {
+  frame_margin <= point.x <= width - frame_margin and frame_margin <= point.y < snow_line
+}
+
+pub fn stays_in_frame(flight: Flight, violation: Violation) -> Bool {
+  claim result == every tick in violation.start - lead_ticks..=violation.judged_until() {
+    is_in_frame(flight[tick].position)
+  }
+
+  for tick in violation.start - lead_ticks..=violation.judged_until() {
+    if not is_in_frame(flight[tick].position) { return false }
+  }
+
+  true
+}
+
+pub fn stays_clear_of(other: Flight, flight: Flight, violation: Violation) -> Bool {
+  claim result == every tick in violation.start - lead_ticks..=violation.judged_until() {
+    flight[tick].position.distance_to(other[tick].position) >= clearance
+  }
+
+  for tick in violation.start - lead_ticks..=violation.judged_until() {
+    if not (flight[tick].position.distance_to(other[tick].position) >= clearance) { return false }
+  }
+
+  true
+}
+
+// How far the cheat is from where it should be at this tick.
+pub fn gap_at(honest: Flight, flight: Flight, tick: Int) -> F64 {
+  flight[tick].position.distance_to(honest[tick].position)
+}
+
+// The tick, in the time that a violation is judged by, at which the two paths are furthest apart.
+pub fn widest_tick(honest: Flight, flight: Flight, violation: Violation) -> Int {
+  claim violation.start <= result <= violation.judged_until()
+  claim every tick in violation.start..=violation.judged_until() {
+    not (gap_at(honest, flight, tick) > gap_at(honest, flight, result))
+  }
+
+  var widest: Int = violation.start
+  for tick in violation.start..=violation.judged_until() {
+    if gap_at(honest, flight, tick) > gap_at(honest, flight, widest) { widest = tick }
+  }
+
+  widest
+}
+
+// The violation is what its name says, and nothing else happens around it that could account for
+// the gap or hide it.
+pub fn is_plain(honest: Flight, flight: Flight, violation: Violation) -> Bool {
+  (start, last) = (violation.start, violation.judged_until())
+  if not is_flying(flight[start - lead_ticks..start + 1]) { return false }
+  if not is_flying(flight[start + 2..last + 1]) { return false }
+
+  (real, fake) = (honest[start + 1], flight[start + 1])
+  match violation.trick {
+    :boost(factor) => factor > 1.0
+      and is_rising(real)
+      and bounces_once(honest[start + 1..last + 1])
+      and is_clean_bounce(real)
+    :twist(_) => is_clean_bounce(real) and bounces_once(honest[start + 1..last + 1])
+    :turn(_) =>
+      real.is_flying() and is_clean_bounce(fake) and bounces_once(honest[start + 1..last + 1])
+    :lift(acceleration) => acceleration > 0.0
+      and is_flying(honest[start..last + 1])
+      and flight[start..violation.end() + 1].all(stone => stone.velocity.y >= least_fall_speed)
+  }
+}
+
+fn is_flying(ticks: [Stone]) -> Bool { ticks.all(stone => stone.is_flying()) }
+
+// It's heading at least 30 degrees above the horizontal.
+fn is_rising(stone: Stone) -> Bool { -stone.velocity.y >= stone.velocity.length() / 2.0 }
+
+pub fn is_clean_bounce(stone: Stone) -> Bool {
+  stone.knock is some(knock) and knock.speed >= least_knock and not knock.is_on_corner
+}
+
+fn bounces_once(ticks: [Stone]) -> Bool {
+  ticks.count(stone => not stone.is_flying()) == 1 and ticks.any(is_clean_bounce)
+}

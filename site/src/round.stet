@@ -1,0 +1,100 @@
+// A round is a storm with one cheat in it. The rules of the game are the claims on this type, and
+// only this file can make one, so the page can't show a round that breaks them.
+import ./citadel { Citadel }
+import ./level { Level, least_gap, most_gap }
+import ./physics { Flight, is_honest, obeys }
+import ./referee { clearance, gap_at, is_in_frame, lead_ticks }
+import ./storm { StoneIndex, Storm, all_stay_apart, stay_apart, stone_count }
+import ./violation { Violation, cheats_once, falsify }
+
+// `flights` is what the player sees, and `honest` is what the culprit should have done.
+pub type Round {
+  pub readonly citadel: Citadel,
+  pub readonly flights: List<Flight>,
+  pub readonly culprit: StoneIndex,
+  pub readonly violation: Violation,
+  pub readonly honest: Flight,
+  pub readonly level: Level,
+}
+  claim @flights.size == stone_count
+  // Exactly one stone has exactly one violation, and all other motion follows the same laws.
+  claim every i, flight in @flights { i == @culprit or is_honest(@citadel, flight) }
+  claim cheats_once(@citadel, @flights[@culprit], @violation)
+  claim not obeys(@citadel, @flights[@culprit], @violation.start)
+  claim all_stay_apart(@flights)
+  // The honest path is the same stone's, had it kept to the laws.
+  claim is_honest(@citadel, @honest)
+  claim every tick in 0..=@violation.start { identical(@flights[@culprit][tick], @honest[tick]) }
+  // The violation happens in clear view.
+  claim every tick in @violation.start - lead_ticks..=@violation.judged_until() {
+    is_in_frame(@flights[@culprit][tick].position) and is_in_frame(@honest[tick].position)
+  }
+  claim every i, other in @flights {
+    i == @culprit or every tick in @violation.start - lead_ticks..=@violation.judged_until() {
+      @flights[@culprit][tick].position.distance_to(other[tick].position) >= clearance
+    }
+  }
+  // The false path gets far enough from the honest one for the level, and not much further.
+  claim any tick in @violation.start..=@violation.judged_until() {
+    gap_at(@honest, @flights[@culprit], tick) >= least_gap(@level)
+  }
+  claim every tick in @violation.start..=@violation.judged_until() {
+    not (gap_at(@honest, @flights[@culprit], tick) > most_gap(@level))
+  }
+
+pub type Rejection = out_of_view | muddled | too_close | too_far | crowded
+
+// The round in which this stone of the storm commits this violation, unless that would be unfair.
+pub fn Round.judged(
+  storm: Storm,
+  culprit: StoneIndex,
+  violation: Violation,
+  level: Level,
+) -> Round {
+  claim if succeeds {
+    result.culprit == culprit and result.level == level and identical(result.violation, violation)
+  }
+
+  honest = storm.flights[culprit]
+  flight = falsify(storm.citadel, honest, violation)
+  check_violation(honest, flight, violation, level)
+
+  var flights = storm.flights
+  flights[culprit] = flight
+  check_room(flights, culprit, violation)
+  Round { citadel: storm.citadel, flights, culprit, violation, honest, level }
+}
+
+fn check_violation(honest: Flight, flight: Flight, violation: Violation, level: Level) {
+  is_in_view =
+    referee.stays_in_frame(flight, violation) and referee.stays_in_frame(honest, violation)
+  if not is_in_view { fail Rejection.out_of_view }
+
+  gap = gap_at(honest, flight, referee.widest_tick(honest, flight, violation))
+  (real, fake) = (honest[violation.start + 1].velocity, flight[violation.start + 1].velocity)
+  if not (gap >= least_gap(level) and real.differs_from(fake)) { fail Rejection.too_close }
+  if gap > most_gap(level) { fail Rejection.too_far }
+
+  // The cheat is held to the same standard as the rest, so nothing else gives it away.
+  if not (referee.is_plain(honest, flight, violation) and storm.is_watchable(flight)) {
+    fail Rejection.muddled
+  }
+}
+
+fn check_room(flights: [Flight], culprit: StoneIndex, violation: Violation) {
+  for i, other in flights {
+    if i != culprit and not referee.stays_clear_of(other, flights[culprit], violation) {
+      fail Rejection.crowded
+    }
+  }
+
+  for later, flight in flights {
+    if not flights[..later].all(earlier => stay_apart(flight, earlier)) { fail Rejection.crowded }
+  }
+}
+
+pub fn Round.false_flight(self) -> read Flight { @flights[@culprit] }
+
+pub fn Round.widest_tick(self) -> Int { referee.widest_tick(@honest, @false_flight(), @violation) }
+
+pub fn Round.gap(self) -> F64 { gap_at(@honest, @false_flight(), @widest_tick()) }
