@@ -1,0 +1,86 @@
+import ./physics { Stone, storm_ticks }
+import ./vector { Vector }
+
+// An onlooker's account of a round, which is worked out from the stones' velocities and the ice. It
+// uses neither `step` nor the referee.
+fn oddity(round: Round, before: Stone, after: Stone) -> Kind? {
+  if before.ticks_in_cloud > 0 or after.position.y >= 672.0 { return none }
+  expected = before.velocity + Vector { y: 520.0 / 120.0 }
+  change = after.velocity - expected
+
+  // In a gutter a stone is near two faces, so its knock says which it hit, if there's ice there.
+  if after.knock is some(knock) {
+    has_ice = round.citadel.surface_near(after.position - knock.normal * 9.0, 1e-6) is not none
+    if has_ice { return odd_bounce(expected, after.velocity, knock.normal) }
+  }
+
+  is_wedged =
+    expected.length() < 30.0 and round.citadel.surface_near(after.position, 9.01) is not none
+  if is_wedged { return none }
+  if change.length() < 1e-6 { return none }
+  if change.length() < 30.0 and change.x == 0.0 and change.y < 0.0 {
+    :slow_fall
+  } else {
+    :early_turn
+  }
+}
+
+fn odd_bounce(incoming: Vector, outgoing: Vector, normal: Vector) -> Kind? {
+  into = -incoming.dot(normal)
+  if into < 100.0 { return none }
+
+  along = Vector { x: -normal.y, y: normal.x }
+  slide = max(incoming.dot(along).abs() - 0.06 * 1.55 * into, 0.0).copysign(incoming.dot(along))
+  fair = normal * (0.55 * into) + along * slide
+  if outgoing.distance_to(fair) < 12.0 { return none }
+  if outgoing.length() > fair.length() + 12.0 { :high_bounce } else { :wrong_angle }
+}
+
+fn oddities(round: Round) -> List<(Int, Int, Kind)> {
+  var found = List<(Int, Int, Kind)>()
+  for stone, flight in round.flights {
+    for tick in 0..storm_ticks {
+      if oddity(round, flight[tick], flight[tick + 1]) is some(kind) {
+        found.push((stone, tick, kind))
+      }
+    }
+  }
+
+  found
+}
+
+fn expect_one_cheat(seed: Int, kind: Kind, level: Level) {
+  round = deal(seed, kind, level)
+  ticks = if kind == :slow_fall { 36 } else { 1 }
+  expect oddities(round)
+    == List.filled_by(ticks, i => (Int(round.culprit), round.violation.start + i, kind))
+}
+
+test "an onlooker finds just the one cheat, for every kind at every level" {
+  set_time_limit(120s)
+  for kind in Kind.all {
+    for level in 1..=10 { expect_one_cheat(100 * Int(kind) + level, kind, level) }
+  }
+}
+
+test "an onlooker finds just the one cheat, whatever the seed" (
+  seed: Int,
+  kind: Kind,
+  level: Level,
+) {
+  set_time_limit(120s)
+  expect_one_cheat(seed, kind, level)
+}
+
+test "a seed always deals the same round" {
+  expect deal(7, :early_turn, 3) == deal(7, :early_turn, 3)
+}
+
+test "the cheat may be any stone, early or late in the storm" {
+  set_time_limit(120s)
+  rounds = List.filled_by(48, seed => deal(seed, Kind.all[seed % 4], 5))
+  for stone in 0..stone_count { expect rounds.count(round => round.culprit == stone) <= 14 }
+  expect Set.of(rounds.map(round => round.culprit)).size >= 8
+  expect rounds.any(round => round.violation.start < 240)
+  expect rounds.any(round => round.violation.start > 560)
+}
