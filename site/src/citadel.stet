@@ -10,8 +10,9 @@ pub const snow_line = 672.0
 
 // How far a spire or a gable juts out over its walls.
 const overhang = 6.0
-const merlon_height = 11.0
-const merlon_width = 30.0
+const merlon_height = 9.0
+const merlon_width = 26.0
+const lowest_eaves = 560.0
 
 pub type Roof = spire | gable | slope_left | slope_right | battlement
 
@@ -104,13 +105,13 @@ pub fn Citadel.surface_near(self, point: Vector, reach: F64) -> Surface? {
 // A keep stands near the middle, and a wing steps down to the snow on each side of it.
 pub fn generate(edit rng: Rng) -> Citadel {
   middle = width / 2.0 + roll(edit rng, -50.0, 50.0)
-  half = roll(edit rng, 46.0, 60.0)
+  half = roll(edit rng, 52.0, 68.0)
   keep = Building {
     left: middle - half,
     right: middle + half,
     eaves: roll(edit rng, 235.0, 275.0),
     roof: :spire,
-    rise: roll(edit rng, 95.0, 125.0),
+    rise: roll(edit rng, 90.0, 115.0),
   }
 
   west = wing(edit rng, keep.left, keep.eaves, -1.0)
@@ -118,37 +119,55 @@ pub fn generate(edit rng: Rng) -> Citadel {
   Citadel(west.reversed() + [keep] + east)
 }
 
+type Part = hall | tower | wall
+
+// The parts of a wing, from the keep outward. Hail tumbles down it as if down a staircase, and a
+// tower at the end throws some of it back.
+const wing_plans: List<List<Part>> = [
+  [:hall, :hall, :wall, :tower],
+  [:tower, :hall, :wall, :tower],
+  [:tower, :hall, :hall, :tower],
+  [:hall, :wall, :hall, :tower],
+  [:tower, :hall, :hall, :wall],
+  [:hall, :tower, :wall, :tower],
+]
+
+const tower_span = 54.0
+
 // The wing starts at x = `start`, and runs to the left if `outward` is -1, or the right if it's 1.
-// Halls and towers take turns, and a rampart ends it.
 fn wing(edit rng: Rng, start: F64, keep_eaves: F64, outward: F64) -> List<Building> {
-  length = (if outward < 0.0 { start } else { width - start }) - roll(edit rng, 70.0, 95.0)
-  upper = keep_eaves + roll(edit rng, 95.0, 135.0)
-  lower = upper + roll(edit rng, 95.0, 125.0)
-  first_cut = length * roll(edit rng, 0.28, 0.36)
-  second_cut = first_cut + roll(edit rng, 46.0, 56.0)
-  third_cut = length * roll(edit rng, 0.72, 0.78)
-  cuts = [0.0, first_cut, second_cut, third_cut, length].map(cut => start + outward * cut)
-  [
-    hall(edit rng, cuts[0], cuts[1], upper),
-    tower(edit rng, cuts[1], cuts[2], upper + roll(edit rng, -35.0, 30.0)),
-    hall(edit rng, cuts[2], cuts[3], lower),
-    rampart(cuts[3], cuts[4], min(lower + roll(edit rng, 50.0, 80.0), snow_line - 70.0)),
-  ]
+  plan = wing_plans[rng.below(wing_plans.size)]
+  length = (if outward < 0.0 { start } else { width - start }) - roll(edit rng, 34.0, 60.0)
+  towers = plan.count(part => part == :tower)
+  hall_span = (length - tower_span * F64(towers)) / F64(plan.size - towers)
+  drop = (lowest_eaves - keep_eaves) / F64(plan.size)
+
+  var buildings = List<Building>(), inner = start
+  for i, part in plan {
+    outer = inner + outward * (if part == :tower { tower_span } else { hall_span })
+    eaves = keep_eaves + drop * F64(i + 1) - roll(edit rng, 0.0, 22.0)
+    buildings.push(match part {
+      :hall => hall(edit rng, inner, outer, eaves + 20.0)
+      :wall => rampart(inner, outer, eaves + 20.0)
+      :tower => tower(edit rng, inner, outer, eaves - (if i == 0 { 0.0 } else { 75.0 }))
+    })
+
+    inner = outer
+  }
+
+  buildings
 }
 
 // `inner` is the side that's nearer the keep. A roof with one slope sheds its hail outward.
 fn hall(edit rng: Rng, inner: F64, outer: F64, eaves: F64) -> Building {
   plain = rampart(inner, outer, eaves)
-  rise = plain.span() * roll(edit rng, 0.22, 0.4)
-  match rng.below(5) {
-    0 => plain
-    1 | 2 => Building { ..plain, roof: :gable, rise }
-    else => Building { ..plain, roof: if outer < inner { :slope_left } else { :slope_right }, rise }
-  }
+  lean_to: Roof = if outer < inner { :slope_left } else { :slope_right }
+  roof = if rng.chance(0.4) { Roof.gable } else { lean_to }
+  Building { ..plain, roof, rise: plain.span() * roll(edit rng, 0.24, 0.36) }
 }
 
 fn tower(edit rng: Rng, inner: F64, outer: F64, eaves: F64) -> Building {
-  Building { ..rampart(inner, outer, eaves), roof: :spire, rise: roll(edit rng, 50.0, 85.0) }
+  Building { ..rampart(inner, outer, eaves), roof: :spire, rise: roll(edit rng, 58.0, 82.0) }
 }
 
 fn rampart(inner: F64, outer: F64, eaves: F64) -> Building {

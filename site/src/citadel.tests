@@ -11,7 +11,7 @@ test "the buildings stand wall to wall, with sky above and snow on both sides" (
   for building in buildings {
     expect building.span() > 30.0
     expect 100.0 < building.peak() < building.eaves < snow_line
-    expect 60.0 < building.left and building.right < width - 60.0
+    expect 30.0 < building.left and building.right < width - 30.0
   }
 }
 

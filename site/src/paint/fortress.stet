@@ -9,34 +9,52 @@ import ../vector { Vector }
 import ./shapes { Pen, at, fade_down, fill_shape, glow, stroke_line, trace }
 
 const course_height = 19.0
+const lowest_sill = 596.0
 const lamplight = "255 196 110"
 
 pub fn paint(pen: Pen, citadel: Citadel, edit rng: Rng) {
-  for building in citadel.buildings {
-    pen.save()
-    trace(pen, building.outline())
-    pen.clip()
-    walls(pen, building, edit rng)
-    windows(pen, building, edit rng)
-    icicles(pen, building, edit rng)
-    roof(pen, building)
-    stroke_line(pen, building.roofline(), "#f2fbff", 4.5)
-    pen.restore()
-  }
+  for building in citadel.buildings { paint_building(pen, building, "#f2fbff", edit rng) }
 
-  if citadel.buildings.min_by(building => building.peak()) is some(keep) { gate(pen, keep) }
+  keep = citadel.buildings.min_by(building => building.peak()) else return
+  for building in outworks(citadel, keep) { paint_building(pen, building, "#a5d2f2", edit rng) }
+  gate(pen, keep)
   snow(pen, edit rng)
+}
+
+// A curtain wall and a gatehouse stand in front, lower than any roof that the hail can reach.
+fn outworks(citadel: Citadel, keep: Building) -> List<Building> {
+  (left, right) = (citadel.buildings[0].right, citadel.buildings[citadel.buildings.size - 1].left)
+  middle = keep.middle()
+  [
+    Building { left, right, eaves: 622.0, roof: :battlement, rise: 10.0 },
+    Building { left: middle - 50.0, right: middle + 50.0, eaves: 540.0, roof: :gable, rise: 36.0 },
+    Building { left: middle - 90.0, right: middle - 50.0, eaves: 520.0, roof: :spire, rise: 62.0 },
+    Building { left: middle + 50.0, right: middle + 90.0, eaves: 520.0, roof: :spire, rise: 62.0 },
+  ]
+}
+
+fn paint_building(pen: Pen, building: Building, rim: Str, edit rng: Rng) {
+  pen.save()
+  trace(pen, building.outline())
+  pen.clip()
+  walls(pen, building, edit rng)
+  windows(pen, building, edit rng)
+  icicles(pen, building, edit rng)
+  roof(pen, building)
+  stroke_line(pen, building.roofline(), rim, 4.5)
+  pen.restore()
 }
 
 fn walls(pen: Pen, building: Building, edit rng: Rng) {
   (left, top) = (building.left, building.peak())
   colors: [Str; 3] = if building.roof == :spire {
-    ["#bfe9fb", "#6db2df", "#2f62a3"]
+    ["#bfe9fb", "#6db2df", "#254f92"]
   } else {
-    ["#8fcbee", "#4b8cc6", "#27538f"]
+    ["#8fcbee", "#4b8cc6", "#1d3f7c"]
   }
 
-  pen.fill_style = fade_down(pen, building.eaves, snow_line, colors)
+  pen.fill_style =
+    fade_down(pen, building.eaves, max(snow_line - 50.0, building.eaves + 130.0), colors)
   pen.fill_rect(left, top, building.span(), height - top)
   blocks(pen, building, edit rng)
 
@@ -65,10 +83,9 @@ fn blocks(pen: Pen, building: Building, edit rng: Rng) {
 
 fn windows(pen: Pen, building: Building, edit rng: Rng) {
   across = (building.span() / 44.0).to_int_clamped(1, 4)
-  floors = ((snow_line - 70.0 - building.eaves) / 76.0).to_int_clamped(0, 10)
-  for floor in 0..=floors {
+  for floor in 0..2 {
     sill = building.eaves + 57.0 + 76.0 * F64(floor)
-    if building.span() > 80.0 and building.roof == :spire and sill > snow_line - 115.0 { continue }
+    if sill > lowest_sill { return }
     for column in 0..across {
       x = building.left + building.span() * (F64(column) + 1.0) / (F64(across) + 1.0)
       window_at(pen, at(x, sill), rng.chance(0.5))
@@ -137,8 +154,14 @@ fn gate(pen: Pen, keep: Building) {
   pen.save()
   pen.clip()
   pen.fill_style = "#23407c"
-  for bar in -2..=2 { pen.fill_rect(foot.x + 10.0 * F64(bar) - 1.0, foot.y - 100.0, 2, 56) }
-  for bar in 0..4 { pen.fill_rect(foot.x - 26.0, foot.y - 86.0 + 11.0 * F64(bar), 52, 2) }
+  for bar in -2..=2 {
+    pen.fill_rect(foot.x + 10.0 * F64(bar) - 1.0, foot.y - 100.0, 2, 56)
+  }
+
+  for bar in 0..4 {
+    pen.fill_rect(foot.x - 26.0, foot.y - 86.0 + 11.0 * F64(bar), 52, 2)
+  }
+
   pen.restore()
 }
 

@@ -28,7 +28,12 @@ fn trail(pen: Pen, flight: Flight, clock: F64) {
   points = List.filled_by(trail_ticks + 1, age => position_at(flight, clock - F64(age)))
   for layer in 1..=5 {
     length = trail_ticks * layer / 5
-    stroke_line(pen, points[..length + 1], "rgb(170 220 255 / 0.09)", radius * (1.9 - 0.32 * F64(layer)))
+    stroke_line(
+      pen,
+      points[..length + 1],
+      "rgb(170 220 255 / 0.09)",
+      radius * (1.9 - 0.32 * F64(layer)),
+    )
   }
 }
 
@@ -41,6 +46,12 @@ fn glints(pen: Pen, flight: Flight, clock: F64) {
     if knock.speed < least_glinting_knock { continue }
     age = (clock - F64(tick)) / F64(glint_ticks)
     strength = min(knock.speed / 500.0, 1.0) * 0.6 * (1.0 - age)
-    stroke_ring(pen, flight[tick].position, radius * (1.0 + 1.3 * age), "rgb(215 240 255 / {strength})", 1.5)
+    stroke_ring(
+      pen,
+      flight[tick].position,
+      radius * (1.0 + 1.3 * age),
+      "rgb(215 240 255 / {strength})",
+      1.5,
+    )
   }
 }

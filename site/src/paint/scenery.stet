@@ -5,7 +5,8 @@ import ./fortress
 import ./shapes { Pen }
 import ./sky
 
-// The ornaments are seeded by the citadel's shape, so it looks the same each time that it's painted.
+// The ornaments are seeded by the citadel's shape, so it looks the same each time that it's
+// painted.
 pub fn paint(pen: Pen, citadel: Citadel) {
   var rng = random.new(citadel.buildings.sum(building => building.eaves).bits())
   sky.paint(pen, edit rng)

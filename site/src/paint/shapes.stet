@@ -52,7 +52,10 @@ pub fn glow(pen: Pen, center: Vector, radius: F64, rgb: Str, strength: F64) {
 // The colors are spread evenly from one height down to another.
 pub fn fade_down(pen: Pen, top: F64, bottom: F64, colors: [Str]) -> CanvasGradient {
   gradient = pen.create_linear_gradient(0, top, 0, bottom)
-  for i, color in colors { gradient.add_color_stop(F64(i) / F64(colors.size - 1), color) }
+  for i, color in colors {
+    gradient.add_color_stop(F64(i) / F64(colors.size - 1), color)
+  }
+
   gradient
 }
 

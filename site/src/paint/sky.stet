@@ -29,12 +29,13 @@ fn aurora(pen: Pen, edit rng: Rng, rgb: Str, hem: F64) {
   (phase, tilt) = (roll(edit rng, 0.0, 6.0), roll(edit rng, -0.14, 0.14))
   pen.save()
   pen.global_composite_operation = :lighter
-  pen.fill_style = fade_down(
-    pen,
-    -1.0,
-    0.0,
-    ["rgb({rgb} / 0)", "rgb({rgb} / 0.012)", "rgb({rgb} / 0.03)", "rgb({rgb} / 0.06)", "rgb({rgb} / 0)"],
-  )
+  pen.fill_style = fade_down(pen, -1.0, 0.0, [
+    "rgb({rgb} / 0)",
+    "rgb({rgb} / 0.012)",
+    "rgb({rgb} / 0.03)",
+    "rgb({rgb} / 0.06)",
+    "rgb({rgb} / 0)",
+  ])
   for ray in -4..240 {
     x = F64(ray) * 4.0
     wave = 42.0 * (x / 150.0 + phase).sin() + 14.0 * (x / 53.0 + 2.0 * phase).sin()
@@ -63,7 +64,8 @@ fn mountains(pen: Pen, edit rng: Rng, foot: F64, color: Str) {
   for i in 2..ridge.size - 1 by 2 {
     foot_of_spur = at(ridge[i].x + roll(edit rng, -16.0, 10.0), foot + 30.0)
     trace(pen, [ridge[i - 1], ridge[i], foot_of_spur])
-    pen.fill_style = fade_down(pen, ridge[i].y, foot, ["rgb(150 200 255 / 0.13)", "rgb(150 200 255 / 0)"])
+    pen.fill_style =
+      fade_down(pen, ridge[i].y, foot, ["rgb(150 200 255 / 0.13)", "rgb(150 200 255 / 0)"])
     pen.fill()
   }
 }
