@@ -72,31 +72,45 @@ fn Edge.nearest_to(self, point: Vector) -> Surface {
   }
 }
 
-// A quick test that rules out most edges, and never one that's within reach.
 fn Edge.may_be_within(self, reach: F64, point: Vector) -> Bool {
   min(@from.x, @to.x) - reach <= point.x <= max(@from.x, @to.x) + reach
     and point.y >= min(@from.y, @to.y) - reach
 }
 
-pub type Citadel { pub readonly buildings: List<Building>, edges: List<Edge> }
+// A building's edges, and a box round them that rules most buildings out at a glance.
+data Shell { left: F64, right: F64, top: F64, edges: List<Edge> }
+
+fn Building.shell(self) -> Shell {
+  corners = @outline()
+  Shell {
+    left: @left - overhang,
+    right: @right + overhang,
+    top: @peak(),
+    edges: List.filled_by(corners.size - 1, i => Edge { from: corners[i], to: corners[i + 1] }),
+  }
+}
+
+fn Shell.may_be_within(self, reach: F64, point: Vector) -> Bool {
+  @left - reach <= point.x <= @right + reach and point.y >= @top - reach
+}
+
+pub type Citadel { pub readonly buildings: List<Building>, shells: List<Shell> }
 
 pub fn Citadel.new(take buildings: List<Building>) -> Citadel {
-  var edges = List<Edge>()
-  for building in buildings {
-    corners = building.outline()
-    for i in 1..corners.size { edges.push(Edge { from: corners[i - 1], to: corners[i] }) }
-  }
-
-  Citadel { buildings, edges }
+  shells = buildings.map(building => building.shell())
+  Citadel { buildings, shells }
 }
 
 // The nearest ice, if there's any closer than `reach`.
 pub fn Citadel.surface_near(self, point: Vector, reach: F64) -> Surface? {
   var nearest: Surface? = none
-  for edge in @edges {
-    if not edge.may_be_within(reach, point) { continue }
-    surface = edge.nearest_to(point)
-    if surface.distance < (nearest?.distance else reach) { nearest = surface }
+  for shell in @shells {
+    if not shell.may_be_within(reach, point) { continue }
+    for edge in shell.edges {
+      if not edge.may_be_within(reach, point) { continue }
+      surface = edge.nearest_to(point)
+      if surface.distance < (nearest?.distance else reach) { nearest = surface }
+    }
   }
 
   nearest

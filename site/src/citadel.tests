@@ -34,9 +34,10 @@ test "the nearest ice is on a face, at a corner or out of reach" {
 test "skipping far edges never misses the nearest one" (seed: u32) {
   citadel = generated(seed)
   var rng = random.new(seed)
+  edges = citadel.shells.flat_map(shell => copy shell.edges)
   for _ in 0..200 {
     point = Vector { x: roll(edit rng, 0.0, width), y: roll(edit rng, 0.0, height) }
-    least = citadel.edges.map(edge => edge.nearest_to(point).distance).filter(it => it < 20.0).min()
+    least = edges.map(edge => edge.nearest_to(point).distance).filter(it => it < 20.0).min()
     expect citadel.surface_near(point, 20.0)?.distance == least
   }
 }

@@ -1,43 +1,60 @@
 // Finds rounds. The dealer only proposes violations, and Round.judged decides which will do.
 import random { Rng }
+import ./citadel { Citadel }
 import ./level { Level, least_gap, most_gap }
-import ./physics { Flight, tick_seconds }
+import ./physics { Flight, is_honest, tick_seconds }
 import ./referee { is_clean_bounce }
 import ./round { Round }
-import ./storm { StoneIndex, Storm, stone_count }
-import ./violation { Kind, Start, Trick, Violation, evidence_ticks, lift_ticks }
+import ./storm { StoneIndex, stone_count }
+import ./violation { Kind, Start, Trick, Violation, evidence_ticks, falsify, lift_ticks }
 
 // A slow fall could begin at any tick, so only every few are tried.
 const ticks_between_falls = 12
 
-// A seed always gives the same round.
+// A seed always gives the same round. The culprit's turn to fall is drawn first and then kept, so
+// that no place in the order is likelier than another.
 pub fn deal(seed: Int, kind: Kind, level: Level) -> Round {
   claim result.violation.kind() == kind and result.level == level
 
   var rng = random.new(seed)
+  culprit = StoneIndex(rng.below(stone_count))
   loop {
-    hail = storm.generate(edit rng)
-    if find_cheat(hail, kind, level, edit rng) is some(round) { return round }
+    if attempt(culprit, kind, level, edit rng) is some(found) { return found }
   }
 }
 
-// The stones are tried in a random order, so one with many bounces is no likelier than the rest.
-fn find_cheat(hail: Storm, kind: Kind, level: Level, edit rng: Rng) -> Round? {
-  claim if result is some(round) { round.violation.kind() == kind and round.level == level }
+// Finds a stone that can cheat over a new citadel, and then throws the others so as to leave it
+// room.
+fn attempt(culprit: StoneIndex, kind: Kind, level: Level, edit rng: Rng) -> Round? {
+  claim if result is some(found) { found.violation.kind() == kind and found.level == level }
 
-  var suspects = List.filled_by(stone_count, i => StoneIndex(i))
-  rng.shuffle(edit suspects)
+  fortress = citadel.generate(edit rng)
+  honest = try storm.throw(fortress, culprit, edit rng, it => {
+    not fair_violations(fortress, it, kind, level).is_empty()
+  })
+
+  chosen = try rng.choice(fair_violations(fortress, honest, kind, level))
+  if chosen.kind() != kind { return none }
+
+  flight = falsify(fortress, honest, chosen)
+  hail = try storm.around(fortress, honest, culprit, edit rng, other => {
+    storm.stay_apart(other, flight) and referee.stays_clear_of(other, flight, chosen)
+  })
+
+  Round.judged(hail, culprit, chosen, level) catch _ { return none }
+}
+
+fn fair_violations(fortress: Citadel, honest: Flight, kind: Kind, level: Level) -> List<Violation> {
+  proved require is_honest(fortress, honest)
+
   gap = (least_gap(level) + most_gap(level)) / 2.0
-  for suspect in suspects {
-    var violations = proposals(hail.flights[suspect], kind, gap)
-    rng.shuffle(edit violations)
-    for proposed in violations {
-      if proposed.kind() != kind { continue }
-      return Round.judged(hail, suspect, proposed, level) catch _ { continue }
+  proposals(honest, kind, gap).filter(proposed => {
+    round.check_violation(honest, falsify(fortress, honest, proposed), proposed, level) catch _ {
+      return false
     }
-  }
 
-  none
+    true
+  })
 }
 
 // The violations of one kind that should open about this gap, at each moment that suits them.

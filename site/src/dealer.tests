@@ -78,9 +78,11 @@ test "a seed always deals the same round" {
 
 test "the cheat may be any stone, early or late in the storm" {
   set_time_limit(120s)
-  rounds = List.filled_by(48, seed => deal(seed, Kind.all[seed % 4], 5))
-  for stone in 0..stone_count { expect rounds.count(round => round.culprit == stone) <= 14 }
-  expect Set.of(rounds.map(round => round.culprit)).size >= 8
+  rounds = List.filled_by(180, seed => deal(seed, Kind.all[seed % 4], 5))
+  for stone in 0..stone_count {
+    expect 8 <= rounds.count(round => round.culprit == stone) <= 34
+  }
+
   expect rounds.any(round => round.violation.start < 240)
   expect rounds.any(round => round.violation.start > 560)
 }

@@ -4,7 +4,7 @@ import ./vector { Vector }
 
 pub const ticks_a_second = 120
 pub const tick_seconds = 1.0 / F64(ticks_a_second)
-pub const storm_ticks = 7 * ticks_a_second
+pub const storm_ticks = 780  // Six and a half seconds.
 
 pub const radius = 9.0
 pub const gravity = 520.0

@@ -65,7 +65,8 @@ pub fn Round.judged(
   Round { citadel: storm.citadel, flights, culprit, violation, honest, level }
 }
 
-fn check_violation(honest: Flight, flight: Flight, violation: Violation, level: Level) {
+// The part of the judgment that needs only the culprit.
+pub fn check_violation(honest: Flight, flight: Flight, violation: Violation, level: Level) {
   is_in_view =
     referee.stays_in_frame(flight, violation) and referee.stays_in_frame(honest, violation)
   if not is_in_view { fail Rejection.out_of_view }

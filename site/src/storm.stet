@@ -10,15 +10,15 @@ pub type StoneIndex = Int where 0 <= it < stone_count
 
 // The first stone leaves the cloud after a moment's calm, and the rest follow at about this pace.
 const calm_ticks = 40
-const ticks_between_stones = 58
+const ticks_between_stones = 54
 
 // A harder knock on a corner sends a stone off at an angle that's honest, but looks like a cheat.
 const hardest_corner_knock = 110.0
 
 // When the storm freezes, the stones are at least this far apart, so that each is easy to pick.
-pub const picking_room = 40.0
+pub const picking_room = 32.0
 
-const throws_a_stone = 120
+const throws_a_stone = 160
 
 pub type Storm { pub readonly citadel: Citadel, pub readonly flights: List<Flight> }
   claim @flights.size == stone_count
@@ -54,30 +54,53 @@ fn is_hard_corner_knock(stone: Stone) -> Bool {
 // A new citadel with its hail. A citadel that leaves no room for all the stones is passed over.
 pub fn generate(edit rng: Rng) -> Storm {
   loop {
-    if over(citadel.generate(edit rng), edit rng) is some(storm) { return storm }
+    fortress = citadel.generate(edit rng)
+    first = throw(fortress, 0, edit rng, _ => true) else continue
+    if around(fortress, first, 0, edit rng, _ => true) is some(storm) { return storm }
   }
 }
 
-fn over(take fortress: Citadel, edit rng: Rng) -> Storm? {
+// A storm in which `planted` is the stone that has `planted_turn`, and the rest are all welcome.
+pub fn around(
+  fortress: Citadel,
+  planted: Flight,
+  planted_turn: StoneIndex,
+  edit rng: Rng,
+  is_welcome: fn(Flight) -> Bool,
+) -> Storm? {
+  proved require is_honest(fortress, planted)
+
   var flights = List<Flight>()
   for turn in 0..stone_count {
     invariant every flight in flights { is_honest(fortress, flight) }
     invariant all_stay_apart(flights)
 
-    flights.push(try next_flight(fortress, flights, turn, edit rng))
+    flight = if turn == planted_turn {
+      planted
+    } else {
+      try throw(fortress, turn, edit rng, it => {
+        fits_among(flights, it) and stay_apart(it, planted) and is_welcome(it)
+      })
+    }
+
+    if not fits_among(flights, flight) { return none }
+    flights.push(flight)
   }
 
   Storm { citadel: fortress, flights }
 }
 
-fn next_flight(fortress: Citadel, others: [Flight], turn: Int, edit rng: Rng) -> Flight? {
-  claim if result is some(flight) {
-    is_honest(fortress, flight) and others.all(other => stay_apart(flight, other))
-  }
+fn fits_among(others: [Flight], flight: Flight) -> Bool {
+  others.all(other => stay_apart(flight, other))
+}
+
+// Throws stones until one is watchable and suits the caller, or it seems that none will.
+pub fn throw(fortress: Citadel, turn: Int, edit rng: Rng, suits: fn(Flight) -> Bool) -> Flight? {
+  claim if result is some(flight) { is_honest(fortress, flight) }
 
   for _ in 0..throws_a_stone {
     flight = fly(fortress, thrown(turn, edit rng))
-    if is_watchable(flight) and others.all(other => stay_apart(flight, other)) { return flight }
+    if is_watchable(flight) and suits(flight) { return flight }
   }
 
   none
@@ -85,7 +108,7 @@ fn next_flight(fortress: Citadel, others: [Flight], turn: Int, edit rng: Rng) ->
 
 // A stone starts just above the scene, on its way toward the citadel.
 fn thrown(turn: Int, edit rng: Rng) -> Stone {
-  x = roll(edit rng, 150.0, width - 150.0)
+  x = roll(edit rng, 110.0, width - 110.0)
   Stone {
     position: Vector { x, y: -2.0 * radius },
     velocity: Vector { x: roll(edit rng, -70.0, 70.0), y: roll(edit rng, 70.0, 130.0) },

@@ -44,8 +44,8 @@ fn resting_at(x: F64) -> Flight {
 }
 
 test "stones that touch at any tick, or end too close to tell apart, don't stay apart" {
-  expect stay_apart(resting_at(100.0), resting_at(141.0))
-  expect not stay_apart(resting_at(100.0), resting_at(139.0))
+  expect stay_apart(resting_at(100.0), resting_at(133.0))
+  expect not stay_apart(resting_at(100.0), resting_at(131.0))
 
   var grazing = resting_at(300.0)
   grazing[400].position.x = 119.0
