@@ -1,0 +1,93 @@
+// What the player has caught and missed, and so which storm comes next. Each kind of violation has
+// a level of its own, which a catch raises and a miss lowers. It settles where the player catches
+// about half, and so measures how keenly they feel that kind.
+import json { Json }
+import random
+import ./level { Level, top_level }
+import ./violation { Kind }
+
+// A watch is a run of storms that has each kind equally often.
+pub const storms_a_kind = 3
+pub const storms_a_watch = 4 * storms_a_kind
+
+pub data Outcome { kind: Kind, level: Level, is_caught: Bool }
+pub Outcome is Json
+
+pub data Record { seed: u32, outcomes: List<Outcome> = [] }
+pub Record is Json
+
+// Which storm is being played. `number` counts from 0, through all of the watches.
+pub data Ticket { seed: u32, number: Size, kind: Kind, level: Level }
+
+pub fn Ticket.round_seed(self) -> Int {
+  var rng = random.stream(@seed, 2 * @number)
+  rng.below(Int.max_value())
+}
+
+pub fn Record.next_ticket(self) -> Ticket {
+  kind = kinds_in_watch(@seed, @outcomes.size / storms_a_watch)[@outcomes.size % storms_a_watch]
+  Ticket { seed: @seed, number: @outcomes.size, kind, level: level_held(@outcomes, kind) }
+}
+
+fn kinds_in_watch(seed: u32, watch: Int) -> List<Kind> {
+  var kinds = List.filled_by(storms_a_watch, i => Kind.all[i / storms_a_kind])
+  var rng = random.stream(seed, 2 * watch + 1)
+  rng.shuffle(edit kinds)
+  kinds
+}
+
+// Returns false, and counts nothing, if that storm has already been answered, as in another tab.
+pub fn Record.add(edit self, ticket: Ticket, is_caught: Bool) -> Bool {
+  claim result == (ticket.seed == old @seed and ticket.number == old @outcomes.size)
+  claim if result {
+    @outcomes == old @outcomes + [Outcome { kind: ticket.kind, level: ticket.level, is_caught }]
+  } else {
+    identical(self, old self)
+  }
+
+  if ticket.seed != @seed or ticket.number != @outcomes.size { return false }
+  @outcomes.push(Outcome { kind: ticket.kind, level: ticket.level, is_caught })
+  true
+}
+
+// The level at which this kind will next be played.
+pub fn level_held(outcomes: [Outcome], kind: Kind) -> Level {
+  last = outcomes.last_where(outcome => outcome.kind == kind) else return 1
+  level_after(last, outcomes.any(outcome => outcome.kind == kind and not outcome.is_caught))
+}
+
+// Until the first miss, a catch climbs two levels, to get quickly past what's easy.
+fn level_after(last: Outcome, has_missed: Bool) -> Level {
+  claim if last.is_caught { result > last.level or result == top_level }
+  claim if not last.is_caught {
+    result == last.level - 1 or (last.level == 1 and result == 1)
+  }
+
+  claim result <= last.level + (if has_missed { 1 } else { 2 })
+
+  change = if not last.is_caught { -1 } else if has_missed { 1 } else { 2 }
+  Level((last.level + change).clamp(1, top_level))
+}
+
+// The outcomes so far in the watch that has the storm with this number.
+pub fn Record.watch_of(self, number: Size) -> [Outcome] {
+  first = min(number - number % storms_a_watch, @outcomes.size)
+  @outcomes[first..min(first + storms_a_watch, @outcomes.size)]
+}
+
+// The kinds are only compared over whole watches, in which each had the same chances to climb.
+pub fn Record.whole_watches(self) -> [Outcome] {
+  @outcomes[..@outcomes.size - @outcomes.size % storms_a_watch]
+}
+
+// The kinds that no other kind's level beats. There are several if they tie.
+pub fn keenest(outcomes: [Outcome]) -> List<Kind> {
+  claim every kind: Kind {
+    result.has(kind)
+      == every other: Kind { level_held(outcomes, other) <= level_held(outcomes, kind) }
+  }
+
+  Kind.all.filter(kind => {
+    Kind.all.all(other => level_held(outcomes, other) <= level_held(outcomes, kind))
+  })
+}

@@ -1,0 +1,72 @@
+import json
+
+// The record after these answers to whatever storms come.
+fn after(seed: u32, answers: [Bool]) -> Record {
+  var record = Record { seed }
+  for is_caught in answers { _ = record.add(record.next_ticket(), is_caught) }
+  record
+}
+
+test "each kind's level follows a plain staircase" (seed: u32, answers: List<Bool>) {
+  var record = Record { seed }, levels = [1, 1, 1, 1], strides = [2, 2, 2, 2]
+  for is_caught in answers + answers + answers {
+    ticket = record.next_ticket()
+    kind = Int(ticket.kind)
+    expect ticket.level == levels[kind]
+    expect record.add(ticket, is_caught)
+    if not is_caught { strides[kind] = 1 }
+    levels[kind] = if is_caught {
+      min(levels[kind] + strides[kind], 10)
+    } else {
+      max(levels[kind] - 1, 1)
+    }
+  }
+}
+
+test "a perfect player climbs to the top level and stays there" {
+  falls = after(5, List.filled(36, true)).outcomes.filter(outcome => outcome.kind == :slow_fall)
+  expect falls.map(outcome => Int(outcome.level)) == [1, 3, 5, 7, 9, 10, 10, 10, 10]
+}
+
+test "every watch has each kind three times" (seed: u32) {
+  record = after(seed, List.filled(24, false))
+  for kind in Kind.all {
+    expect record.watch_of(0).count(outcome => outcome.kind == kind) == 3
+    expect record.watch_of(23).count(outcome => outcome.kind == kind) == 3
+  }
+}
+
+test "each watch has its own order, and each storm its own seed" {
+  expect kinds_in_watch(5, 0) != kinds_in_watch(5, 1)
+  seeds = List.filled_by(30, n => after(5, List.filled(n, true)).next_ticket().round_seed())
+  expect Set.of(seeds).size == 30
+}
+
+test "a storm counts once, and not at all after starting over" {
+  var record = Record { seed: 1 }, fresh = Record { seed: 2 }
+  ticket = record.next_ticket()
+  expect record.add(ticket, false)
+  expect not record.add(ticket, true) and record.outcomes.size == 1
+  expect not fresh.add(ticket, true)
+}
+
+test "a watch that's under way isn't among the whole ones" {
+  record = after(3, List.filled(17, true))
+  expect record.whole_watches().size == 12
+  expect record.watch_of(11).size == 12 and record.watch_of(12).size == 5
+  expect record.watch_of(40).is_empty()
+}
+
+test "the keenest sense is the one at the highest level, and a tie names them all" {
+  turn = Outcome { kind: :early_turn, level: 3, is_caught: true }
+  angle = Outcome { kind: :wrong_angle, level: 5, is_caught: false }
+  expect keenest([turn, angle]) == [Kind.early_turn]
+  expect keenest([turn, Outcome { ..angle, level: 6 }]) == [Kind.wrong_angle, :early_turn]
+  expect keenest([]).size == 4
+}
+
+test "a saved record reads back, unless it has a level that doesn't exist" {
+  record = after(9, [true, false, true])
+  expect json.try_decode<Record>(json.encode(record)) == record
+  expect json.try_decode<Record>(json.encode(record).replace(`"level":1`, `"level":11`)) is none
+}
