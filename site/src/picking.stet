@@ -1,0 +1,34 @@
+// Which stone the player means.
+import ./physics { Flight, position_at, storm_ticks }
+import ./storm { StoneIndex, stone_count }
+import ./vector { Vector }
+
+// A hand lags behind the eye, so a stone can be caught by its trail for 0.15 seconds.
+const lag_ticks = 18
+
+// The stone that's nearest to the point, if one that's in sight is within reach.
+pub fn stone_near(flights: [Flight], clock: F64, point: Vector, reach: F64) -> StoneIndex? {
+  var nearest: StoneIndex? = none, least = reach
+  for i, flight in flights {
+    if position_at(flight, clock).y < 0.0 { continue }
+    for age in 0..=lag_ticks {
+      // Adding the age lets a stone that's under the pointer beat one that has just gone by.
+      distance = position_at(flight, clock - F64(age)).distance_to(point) + F64(age)
+      if distance < least { (nearest, least) = (StoneIndex.of(i), distance) }
+    }
+  }
+
+  nearest
+}
+
+// The stones from left to right when the storm freezes. They're numbered in this order, from 1, so
+// a number says nothing about which is the cheat.
+pub fn lineup(flights: [Flight]) -> List<StoneIndex> {
+  List
+    .filled_by(stone_count, i => StoneIndex(i))
+    .sorted_by(i => { flights[i][storm_ticks].position.x.ordered_bits() })
+}
+
+pub fn number_of(flights: [Flight], stone: StoneIndex) -> Int {
+  (lineup(flights).find(stone) else panic("every stone is in the lineup")) + 1
+}

@@ -1,0 +1,39 @@
+import ./physics { Stone }
+
+// A stone that moves to the right by `pace` each tick, and is at (x, y) at tick 100.
+fn passing(x: F64, y: F64, pace: F64 = 0.0) -> Flight {
+  List.filled_by(storm_ticks + 1, tick => {
+    Stone { position: Vector { x: x + pace * F64(tick - 100), y }, velocity: Vector {} }
+  })
+}
+
+fn picked(flights: [Flight], x: F64, y: F64) -> StoneIndex? {
+  stone_near(flights, 100.0, Vector { x, y }, 40.0)
+}
+
+test "a press picks the nearest stone, and nothing if none is in reach" {
+  flights = [passing(100.0, 100.0), passing(150.0, 100.0)]
+  expect picked(flights, 120.0, 100.0) == 0
+  expect picked(flights, 130.0, 100.0) == 1
+  expect picked(flights, 100.0, 141.0) is none
+}
+
+test "a fast stone can be caught just behind, but not as far ahead" {
+  flights = [passing(300.0, 100.0, pace: 5.0)]
+  expect picked(flights, 220.0, 100.0) == 0
+  expect picked(flights, 380.0, 100.0) is none
+}
+
+test "a stone under the pointer beats one that has just passed it" {
+  expect picked([passing(350.0, 100.0, pace: 5.0), passing(304.0, 100.0)], 300.0, 100.0) == 1
+}
+
+test "a stone that's still above the scene can't be picked" {
+  expect picked([passing(100.0, -18.0)], 100.0, 0.0) is none
+}
+
+test "the stones are numbered from left to right" {
+  flights = [500.0, 90.0, 300.0, 800.0, 100.0, 700.0, 200.0, 900.0, 40.0].map(x => passing(x, 9.0))
+  expect lineup(flights).map(i => Int(i)) == [8, 1, 4, 6, 2, 0, 5, 3, 7]
+  expect number_of(flights, 0) == 6
+}
