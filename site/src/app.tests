@@ -1,10 +1,110 @@
-import test_tabs { css, open_tab, wait }
+import test_tabs { BrowserTab, css, open_tab, wait }
+import ./helpers {
+  culprit_number, heading, innocent_number, next_round, on_canvas, open_with, press_at, saved_in,
+  wait_for_freeze,
+}
+import ./physics { position_at, storm_ticks }
+import ./record { Outcome, Record }
+import ./vector { Vector }
 
 with test_tabs
 
-test "the page paints a night sky above snow" {
+const fresh = Record { seed: 11 }
+
+fn is_stone_at(tab: BrowserTab, point: Vector) -> Bool {
+  pixel = on_canvas(tab, point)
+  color = tab.color_at(css("#hail"), pixel.x, pixel.y)
+  color.a == 255 and color.b > 240
+}
+
+test "the first screen shows a citadel under a night sky, and says what to do" {
   tab = open_tab("/")
   wait(100ms)
-  expect tab.color_at(css("canvas"), 5.0, 5.0).r < 40
-  expect tab.color_at(css("canvas"), 5.0, 690.0).r > 100
+  middle = on_canvas(tab, Vector { x: 480.0, y: 300.0 })
+  expect tab.color_at(css("#scenery"), 5.0, 5.0).b < 100
+  expect tab.color_at(css("#scenery"), middle.x, middle.y).b > 100
+  expect heading(tab) == "One stone will cheat" and tab.is_focused("Begin the watch")
+}
+
+test "naming the culprit when the storm has frozen is a catch" {
+  tab = open_with(fresh)
+  tab.click("Begin the watch")
+  wait(6s)
+  expect heading(tab) == "Watch the hail" and not tab.is_visible("Stone 1")
+  wait(700ms)
+  expect heading(tab) == "Which one cheated?" and tab.is_visible("Stone 1")
+  tab.click("Stone {culprit_number(next_round(fresh))}")
+  expect heading(tab) == "Caught it"
+  expect saved_in(tab).outcomes
+    == [Outcome { kind: fresh.next_ticket().kind, level: 1, is_caught: true }]
+}
+
+test "naming an honest stone is a miss" {
+  tab = open_with(fresh)
+  tab.click("Begin the watch")
+  wait_for_freeze()
+  tab.click("Stone {innocent_number(next_round(fresh))}")
+  expect heading(tab) == "It got away"
+  expect saved_in(tab).outcomes.map(outcome => outcome.is_caught) == [false]
+}
+
+test "the stones that are painted are the round's, and the culprit can be caught in flight" {
+  (tab, dealt) = (open_with(fresh), next_round(fresh))
+  tab.click("Begin the watch")
+  wait(Duration.from_ms(dealt.violation.judged_until() * 1000 / 120))
+  clock = tab.value(css("progress")).to_float() else panic("the clock isn't a number")
+  for flight in dealt.flights {
+    if position_at(flight, clock).y > 0.0 { expect is_stone_at(tab, position_at(flight, clock)) }
+  }
+
+  expect not is_stone_at(tab, position_at(dealt.honest, clock))
+  press_at(tab, position_at(dealt.false_flight(), clock))
+  expect heading(tab) == "Caught it"
+}
+
+test "a press on nothing is no answer, and a second press on a stone isn't another" {
+  (tab, dealt) = (open_with(fresh), next_round(fresh))
+  tab.click("Begin the watch")
+  wait_for_freeze()
+  press_at(tab, Vector { x: 480.0, y: 650.0 })
+  expect heading(tab) == "Which one cheated?"
+  press_at(tab, dealt.flights[(dealt.culprit + 1) % 9][storm_ticks].position)
+  press_at(tab, dealt.false_flight()[storm_ticks].position)
+  expect heading(tab) == "It got away" and saved_in(tab).outcomes.size == 1
+}
+
+test "a storm can be watched once more, and no more than that" {
+  tab = open_with(fresh)
+  tab.click("Begin the watch")
+  wait_for_freeze()
+  tab.click("Watch once more")
+  expect heading(tab) == "Watch the hail"
+  wait_for_freeze()
+  expect not tab.is_visible("Watch once more")
+  tab.click("Stone {culprit_number(next_round(fresh))}")
+  expect heading(tab) == "Caught it"
+}
+
+test "the storm waits while the tab is hidden" {
+  tab = open_with(fresh)
+  tab.click("Begin the watch")
+  wait(1s)
+  tab.hide()
+  wait(1m)
+  tab.show()
+  wait(5s)
+  expect heading(tab) == "Watch the hail"
+}
+
+test "two tabs that answer the same storm count it once" {
+  (first, second) = (open_with(fresh), open_tab("/"))
+  second.set_frame_rate(20)
+  first.click("Begin the watch")
+  second.click("Begin the watch")
+  wait_for_freeze()
+  first.click("Stone {innocent_number(next_round(fresh))}")
+  second.click("Stone {culprit_number(next_round(fresh))}")
+  expect second.has_text(css(".prompt"), "isn't counted")
+  expect not first.has_text(css(".prompt"), "isn't counted")
+  expect saved_in(second).outcomes.map(outcome => outcome.is_caught) == [false]
 }

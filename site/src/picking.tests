@@ -24,6 +24,12 @@ test "a fast stone can be caught just behind, but not as far ahead" {
   expect picked(flights, 380.0, 100.0) is none
 }
 
+test "once the storm has frozen, a trail no longer counts" {
+  flights = [passing(-3100.0, 100.0, pace: 5.0)]
+  expect stone_near(flights, 780.0, Vector { x: 290.0, y: 100.0 }, 40.0) == 0
+  expect stone_near(flights, 780.0, Vector { x: 220.0, y: 100.0 }, 40.0) is none
+}
+
 test "a stone under the pointer beats one that has just passed it" {
   expect picked([passing(350.0, 100.0, pace: 5.0), passing(304.0, 100.0)], 300.0, 100.0) == 1
 }

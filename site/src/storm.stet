@@ -41,9 +41,11 @@ pub fn stay_apart(a: Flight, b: Flight) -> Bool {
   true
 }
 
-// The stone never leaves by the side of the scene, and none of its bounces is hard to read.
+// The stone never leaves by the side of the scene, it's in sight when the storm freezes, and none
+// of its bounces is hard to read.
 pub fn is_watchable(flight: Flight) -> Bool {
   flight.all(stone => 2.0 * radius <= stone.position.x <= width - 2.0 * radius)
+    and flight[storm_ticks].position.y >= 2.0 * radius
     and not flight.any(is_hard_corner_knock)
 }
 

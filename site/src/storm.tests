@@ -54,9 +54,13 @@ test "stones that touch at any tick, or end too close to tell apart, don't stay 
   expect not stay_apart(resting_at(100.0), grazing)
 }
 
-test "a stone that strays to the side, or hits a corner hard, isn't watchable" {
+test "a stone that strays out of sight, or hits a corner hard, isn't watchable" {
   expect is_watchable(resting_at(480.0))
   expect not is_watchable(resting_at(10.0)) and not is_watchable(resting_at(950.0))
+
+  var soaring = resting_at(480.0)
+  soaring[storm_ticks].position.y = 5.0
+  expect not is_watchable(soaring)
 
   var flight = resting_at(480.0)
   flight[9].knock = physics.Knock { normal: Vector { y: -1.0 }, speed: 300.0 }

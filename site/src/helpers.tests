@@ -1,0 +1,50 @@
+// Steps for the page's tests. A test chooses its storms by saving a record before the page opens.
+import json
+import test_tabs { BrowserTab, css, open_blank_tab, wait }
+import ./dealer
+import ./physics { storm_ticks }
+import ./record { Record }
+import ./round { Round }
+import ./vector { Vector }
+
+pub fn open_with(saved: Record, width: Int = 1280, height: Int = 800) -> BrowserTab {
+  tab = open_blank_tab()
+  tab.resize(width, height)
+  tab.set_frame_rate(20)
+  tab.store(:local, "record", json.encode(saved))
+  tab.visit("/")
+  tab
+}
+
+pub fn saved_in(tab: BrowserTab) -> Record {
+  json.try_decode<Record>(tab.stored(:local, "record") else "") else panic("no record is saved")
+}
+
+pub fn next_round(saved: Record) -> Round {
+  ticket = saved.next_ticket()
+  dealer.deal(ticket.round_seed(), ticket.kind, ticket.level)
+}
+
+pub fn wait_for_freeze() { wait(6700ms) }
+
+// The number that the culprit should wear, which is one more than the stones to its left.
+pub fn culprit_number(dealt: Round) -> Int {
+  x = dealt.false_flight()[storm_ticks].position.x
+  dealt.flights.count(flight => flight[storm_ticks].position.x < x) + 1
+}
+
+pub fn innocent_number(dealt: Round) -> Int { culprit_number(dealt) % 9 + 1 }
+
+// A point of the whole scene, in pixels from the corner of the canvas.
+pub fn on_canvas(tab: BrowserTab, point: Vector) -> Vector {
+  point * (tab.bounding_box(css("#hail")).width / 960.0)
+}
+
+pub fn press_at(tab: BrowserTab, point: Vector) {
+  pixel = on_canvas(tab, point)
+  tab.point_at(css("#hail"), pixel.x, pixel.y)
+  tab.pointer_down()
+  tab.pointer_up()
+}
+
+pub fn heading(tab: BrowserTab) -> Text { tab.texts(css(".prompt h2")).join("") }

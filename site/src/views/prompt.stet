@@ -1,0 +1,55 @@
+// The card that says what's going on, and what to do next.
+import ../game
+import ../scene { Review }
+
+pub view Prompt() {
+  <section class="prompt">
+    <div role="status">
+      match game.stage {
+        :lobby(_) => <Welcome/>
+        :hunt(_) => <Instructions/>
+        :review(review) => <Verdict review={review}/>
+      }
+    </div>
+    <footer>
+      if not game.is_hunting {
+        <button class="primary" autofocus on.click={game.next_storm()}>
+          if game.history.outcomes.is_empty() { "Begin the watch" } else { "Next storm" }
+        </button>
+      } else if game.can_look_again {
+        <button on.click={game.look_again()}>"Watch once more"</button>
+      }
+    </footer>
+  </section>
+}
+
+view Welcome() {
+  <h2>"One stone will cheat"</h2>
+  <p>
+    "Nine hailstones fall in each storm. Eight keep to the laws of motion, and one breaks them, once."
+  </p>
+  <p>"Click the one that feels wrong. Each time you catch a kind of cheat, it gets subtler."</p>
+}
+
+view Instructions() {
+  if game.is_frozen {
+    <h2>"Which one cheated?"</h2>
+    <p>"Click it, or press its number. If you aren't sure, go with your gut."</p>
+  } else {
+    <h2>"Watch the hail"</h2>
+    <p>
+      "Click a stone as soon as it feels wrong, or keep your eye on it until the storm freezes."
+    </p>
+  }
+}
+
+view Verdict(review: Review) {
+  if review.is_catch() {
+    <h2 class="caught">"Caught it"</h2>
+  } else {
+    <h2 class="missed">"It got away"</h2>
+  }
+  if review.answer is some(answer) and not answer.is_counted {
+    <p class="muted">"Your record has moved on in another tab, so this storm isn't counted."</p>
+  }
+}

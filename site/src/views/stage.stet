@@ -1,0 +1,101 @@
+// Two canvases, one on top of the other. The scenery is slow to paint, and seldom changes.
+import browser
+import ../citadel { height, width }
+import ../game
+import ../paint/hail
+import ../paint/lineup
+import ../paint/scenery
+import ../paint/shapes { Pen }
+import ../picking
+import ../storm { StoneIndex }
+import ../vector { Vector }
+
+// How far from a stone a press may land, in the scene's units and at the least in pixels.
+const reach = 55.0
+const least_reach_pixels = 32.0
+
+var pointed_at: StoneIndex? = none
+
+// Everything that a picture depends on. It's painted again only when this changes.
+data Look { scene_count: Int, pixels_wide: Int, clock: F64 = 0.0, pointed_at: StoneIndex? = none }
+
+pub view Stage() {
+  <div id="stage" class="stage" class.hunting={game.is_hunting}>
+    <canvas id="scenery" aria-hidden="true" on.mount={await keep_scenery_painted(element)}></canvas>
+    <canvas
+      id="hail"
+      role="img"
+      aria-label="Hail falls on an ice citadel"
+      on.mount={await keep_hail_painted(element)}
+      on.pointerdown={
+        if event.button == 0 and stone_under(event) is some(stone) { game.accuse(stone) }
+      }
+      on.pointermove={@pointed_at = if game.is_frozen { stone_under(event) } else { none }}
+      on.pointerleave={@pointed_at = none}
+    ></canvas>
+  </div>
+}
+
+fn stone_under(event: PointerEvent) -> StoneIndex? {
+  pixel = width / event.width
+  point = Vector { x: event.x, y: event.y } * pixel
+  picking.stone_near(
+    game.stage.flights(),
+    game.clock,
+    point,
+    max(reach, least_reach_pixels * pixel),
+  )
+}
+
+fn keep_scenery_painted(canvas: HTMLCanvasElement) {
+  var painted: Look? = none
+  loop {
+    _ = await Window.next_frame()
+    look = Look { scene_count: game.scene_count, pixels_wide: pixels_across(canvas) }
+    if painted == look { continue }
+    scenery.paint(clean_pen(canvas, look), game.stage.citadel())
+    painted = look
+  }
+}
+
+fn keep_hail_painted(canvas: HTMLCanvasElement) {
+  var painted: Look? = none
+  loop {
+    _ = await Window.next_frame()
+    look = Look {
+      scene_count: game.scene_count,
+      pixels_wide: pixels_across(canvas),
+      clock: game.clock,
+      pointed_at: @pointed_at,
+    }
+
+    if painted == look { continue }
+    paint_hail(clean_pen(canvas, look), width / F64(max(canvas.client_width, 1)))
+    painted = look
+  }
+}
+
+fn paint_hail(pen: Pen, pixel: F64) {
+  hail.paint(pen, game.stage.flights(), game.clock)
+  if game.is_frozen { lineup.paint(pen, game.stage.flights(), @pointed_at, pixel) }
+}
+
+fn pixels_across(canvas: HTMLCanvasElement) -> Int {
+  (F64(canvas.client_width) * min(window.device_pixel_ratio, 2.0)).round().to_int_clamped(4, 4096)
+}
+
+// Wipes the canvas, and returns a pen that draws on it in the scene's units.
+fn clean_pen(canvas: HTMLCanvasElement, look: Look) -> Pen {
+  scale = F64(look.pixels_wide) / width
+  if canvas.width != look.pixels_wide {
+    canvas.width = look.pixels_wide
+    canvas.height = (height * scale).to_int_clamped(1, 4096)
+  }
+
+  pen = canvas.get_context("2d") else panic("this browser has no 2D canvas")
+  pen.set_transform(scale, 0, 0, scale, 0, 0)
+  pen.clear_rect(0, 0, width, height)
+  pen.line_cap = :round
+  pen.line_join = :round
+  pen
+}
