@@ -4,6 +4,7 @@
 
 :root {
   --radius: 10px;
+  --font-size: 15px;
   --font-heading: "Iowan Old Style", "Palatino Linotype", Palatino, Georgia, "Liberation Serif", serif;
   --night: #060c1f;
   --panel: #0e1a38;
@@ -13,7 +14,21 @@
   --lamp: #ffd98a;
 }
 
-body { background: radial-gradient(120% 80% at 40% 0%, #0e1c42, var(--night) 70%) fixed var(--night) }
+html { background: radial-gradient(120% 80% at 40% 0%, #0e1c42, var(--night) 70%) fixed var(--night) }
+body { background: none }
+h1, h2 { font-family: var(--font-heading); letter-spacing: 0 }
+
+/* The look's dark grays are tinted to match the night. */
+.game {
+  --background: var(--night);
+  --card: var(--panel);
+  --popover: var(--panel);
+  --muted: #13224a;
+  --secondary: #1a2d58;
+  --accent: #243c72;
+  --border: var(--line);
+  --muted-foreground: #a3b6d9;
+}
 
 /* The stage is as large as it can be while all of it, and the strip under it, fit in the window. */
 .game {
@@ -27,7 +42,7 @@ body { background: radial-gradient(120% 80% at 40% 0%, #0e1c42, var(--night) 70%
 }
 
 .game > header { display: flex; align-items: center; gap: 1rem; min-height: 4rem }
-.game > header h1 { flex: 1; margin: 0; font-size: 1.65rem; font-weight: 500; letter-spacing: 0 }
+.game > header h1 { flex: 1; margin: 0; font-size: 1.65rem; font-weight: 500 }
 
 .game > main {
   display: grid;
@@ -44,7 +59,7 @@ aside { display: grid; gap: 1rem }
   overflow: hidden;
   border-radius: 14px;
   background: var(--night);
-  box-shadow: 0 0 0 1px var(--line), 0 20px 60px rgb(0 0 0 / 0.45);
+  box-shadow: 0 0 0 1px var(--line);
   scroll-margin-block: 4rem;
 }
 
@@ -54,6 +69,9 @@ aside { display: grid; gap: 1rem }
 .controls { display: flex; align-items: center; justify-content: center; gap: 0.6rem; height: 4rem }
 .controls p { margin: 0; text-align: center }
 .controls progress { width: 100%; height: 4px; opacity: 0.6 }
+.controls input { flex: 1; min-width: 0 }
+.controls .play { width: 6.25rem }
+.controls .zoom { width: 7.5rem; white-space: nowrap }
 
 .lineup { display: grid; grid-template-columns: repeat(9, minmax(0, 2.75rem)); gap: min(0.6rem, 1vw) }
 .lineup button { min-width: 0; height: 2.75rem; padding: 0; font-size: 1.05rem; font-weight: 700 }

@@ -1,10 +1,12 @@
 // The state of the game, and all that changes it.
 import random
 import storage
+import ./camera { Camera }
 import ./dealer
 import ./physics { storm_ticks, ticks_a_second }
 import ./picking
 import ./record { Record }
+import ./replay
 import ./scene { Answer, Hunt, Review, Scene }
 import ./storm { StoneIndex }
 
@@ -13,6 +15,8 @@ const freeze = F64(storm_ticks)
 // A hidden tab gets no frames, and a busy one gets few. The storm waits for them, so that a
 // violation can't pass unseen between two.
 const longest_frame_ms = 50.0
+
+const glide_seconds = 0.9
 
 var first_seed = new_seed()
 live saved = storage.slot("record", Record { seed: @first_seed })
@@ -25,6 +29,14 @@ pub var scene_count = 0
 
 // How far the storm on the stage has got, in ticks.
 pub var clock = 0.0
+
+// In a replay, the camera glides from the whole scene, at 0, to the violation, at 1.
+var closeness = 0.0
+pub var is_close_up = true
+pub var is_replaying = false
+
+live close_up = if @stage is :review(review) { replay.close_up(review.round) } else { Camera {} }
+pub live shot = @close_up.approached(@closeness)
 
 pub live is_hunting = @stage is :hunt(_)
 pub live is_frozen = @is_hunting and @clock >= freeze
@@ -41,6 +53,7 @@ fn show(take next: Scene, from: F64) {
   @stage = next
   @scene_count += 1
   @clock = from
+  @closeness = 0.0
 
   // On a small screen, the stage may have been scrolled out of sight.
   Window.scroll_into_view("stage")
@@ -64,13 +77,33 @@ pub fn accuse(pick: StoneIndex) {
   :hunt(hunt) = @stage else return
   (ticket, is_caught) = (hunt.ticket, pick == hunt.round.culprit)
   is_counted = @saved.change(it => it.add(ticket, is_caught))
-  show(:review(Review { round: hunt.round, answer: Answer { ticket, pick, is_counted } }), @clock)
+  begin_review(Review { round: hunt.round, answer: Answer { ticket, pick, is_counted } })
 }
 
 // The stones have no numbers until the storm freezes.
 pub fn accuse_number(number: Int) {
   if @is_frozen { accuse(picking.lineup(@stage.flights())[number - 1]) }
 }
+
+fn begin_review(take review: Review) {
+  from = F64(replay.first_tick(review.round))
+  show(:review(review), from)
+  (@is_close_up, @is_replaying) = (true, true)
+}
+
+// Pauses the replay or lets it go on. One that has ended starts again.
+pub fn toggle_replay() {
+  :review(review) = @stage else return
+  if @clock >= F64(replay.last_tick(review.round)) { @clock = F64(replay.first_tick(review.round)) }
+  @is_replaying = not @is_replaying
+}
+
+pub fn seek(tick: Int) {
+  @is_replaying = false
+  @clock = F64(tick)
+}
+
+pub fn toggle_close_up() { @is_close_up = not @is_close_up }
 
 task run_clock {
   var last_frame = await Window.next_frame()
@@ -86,6 +119,20 @@ fn advance(seconds: F64) {
   match @stage {
     :lobby(_) => @clock = (@clock + ticks) % freeze
     :hunt(_) => @clock = min(@clock + ticks, freeze)
-    :review(_) => {}
+    :review(review) => advance_replay(seconds, F64(replay.last_tick(review.round)))
+  }
+}
+
+// The replay waits for the camera to arrive.
+fn advance_replay(seconds: F64, end: F64) {
+  goal = if @is_close_up { 1.0 } else { 0.0 }
+  if @closeness != goal {
+    // Someone who has asked for less motion gets a cut in place of the glide.
+    is_cut = Window.matches_media("(prefers-reduced-motion: reduce)")
+    stride = if is_cut { 1.0 } else { seconds / glide_seconds }
+    @closeness = goal.clamp(@closeness - stride, @closeness + stride)
+  } else if @is_replaying {
+    @clock = min(@clock + seconds * F64(ticks_a_second) / F64(replay.slowdown), end)
+    @is_replaying = @clock < end
   }
 }

@@ -9,7 +9,7 @@ import ./shapes { Pen, fill_disc, stroke_ring }
 // `pixel` is the size of one of the screen's pixels in the scene's units. On a small screen the
 // numbers are drawn larger, so that they can still be read.
 pub fn paint(pen: Pen, flights: [Flight], pointed_at: StoneIndex?, pixel: F64) {
-  pen.fill_style = "rgb(6 14 36 / 0.3)"
+  pen.fill_style = "rgb(6 22 84 / 0.26)"
   pen.fill_rect(0, 0, width, height)
 
   size = (8.5 * pixel).clamp(14.0, 21.0)

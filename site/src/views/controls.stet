@@ -1,7 +1,9 @@
 // The strip under the stage. Nothing is ever laid over the stage itself, where it could hide a
 // cheat.
+import icons { Icon }
 import ../game
 import ../physics { storm_ticks }
+import ../replay
 import ../storm { stone_count }
 
 pub view Controls() {
@@ -20,8 +22,43 @@ pub view Controls() {
         max={storm_ticks}
         value={game.clock}
       ></progress>
-    } else if game.stage is :lobby(_) {
+    } else if game.stage is :review(review) {
+      <ReplayControls
+        first={replay.first_tick(review.round)}
+        last={replay.last_tick(review.round)}
+      />
+    } else {
       <p class="muted">"Every stone in this storm is honest. Get a feel for how they move."</p>
     }
   </div>
+}
+
+view ReplayControls(first: Int, last: Int) {
+  live tick = game.clock.to_int_clamped(first, last)
+
+  <button class="play" on.click={game.toggle_replay()}>
+    if game.is_replaying {
+      <Icon name={icons.pause}/>"Pause"
+    } else if @tick == last {
+      <Icon name={icons.rotate_ccw}/>"Replay"
+    } else {
+      <Icon name={icons.play}/>"Play"
+    }
+  </button>
+  <input
+    type="range"
+    aria-label="Moment in the replay"
+    min="0"
+    max={last - first}
+    value={@tick - first}
+    on.input={game.seek(first + value)}
+  />
+  <span class="muted wide-only">"{replay.slowdown}× slower"</span>
+  <button class="zoom" on.click={game.toggle_close_up()}>
+    if game.is_close_up {
+      <Icon name={icons.zoom_out}/>"Zoom out"
+    } else {
+      <Icon name={icons.zoom_in}/>"Zoom in"
+    }
+  </button>
 }

@@ -1,6 +1,7 @@
 // The card that says what's going on, and what to do next.
 import ../game
 import ../scene { Review }
+import ../words
 
 pub view Prompt() {
   <section class="prompt">
@@ -49,6 +50,7 @@ view Verdict(review: Review) {
   } else {
     <h2 class="missed">"It got away"</h2>
   }
+  <p class="account">{words.account(review.round)}</p>
   if review.answer is some(answer) and not answer.is_counted {
     <p class="muted">"Your record has moved on in another tab, so this storm isn't counted."</p>
   }

@@ -1,7 +1,9 @@
 // Two canvases, one on top of the other. The scenery is slow to paint, and seldom changes.
 import browser
+import ../camera { Camera }
 import ../citadel { height, width }
 import ../game
+import ../paint/evidence
 import ../paint/hail
 import ../paint/lineup
 import ../paint/scenery
@@ -17,7 +19,13 @@ const least_reach_pixels = 32.0
 var pointed_at: StoneIndex? = none
 
 // Everything that a picture depends on. It's painted again only when this changes.
-data Look { scene_count: Int, pixels_wide: Int, clock: F64 = 0.0, pointed_at: StoneIndex? = none }
+data Look {
+  scene_count: Int,
+  pixels_wide: Int,
+  shot: Camera,
+  clock: F64 = 0.0,
+  pointed_at: StoneIndex? = none,
+}
 
 pub view Stage() {
   <div id="stage" class="stage" class.hunting={game.is_hunting}>
@@ -51,7 +59,12 @@ fn keep_scenery_painted(canvas: HTMLCanvasElement) {
   var painted: Look? = none
   loop {
     _ = await Window.next_frame()
-    look = Look { scene_count: game.scene_count, pixels_wide: pixels_across(canvas) }
+    look = Look {
+      scene_count: game.scene_count,
+      pixels_wide: pixels_across(canvas),
+      shot: game.shot,
+    }
+
     if painted == look { continue }
     scenery.paint(clean_pen(canvas, look), game.stage.citadel())
     painted = look
@@ -65,17 +78,23 @@ fn keep_hail_painted(canvas: HTMLCanvasElement) {
     look = Look {
       scene_count: game.scene_count,
       pixels_wide: pixels_across(canvas),
+      shot: game.shot,
       clock: game.clock,
       pointed_at: @pointed_at,
     }
 
     if painted == look { continue }
-    paint_hail(clean_pen(canvas, look), width / F64(max(canvas.client_width, 1)))
+    paint_hail(clean_pen(canvas, look), look.shot.span / F64(max(canvas.client_width, 1)))
     painted = look
   }
 }
 
 fn paint_hail(pen: Pen, pixel: F64) {
+  if game.stage is :review(review) {
+    evidence.paint(pen, review, game.clock, game.shot, pixel)
+    return
+  }
+
   hail.paint(pen, game.stage.flights(), game.clock)
   if game.is_frozen { lineup.paint(pen, game.stage.flights(), @pointed_at, pixel) }
 }
@@ -86,14 +105,14 @@ fn pixels_across(canvas: HTMLCanvasElement) -> Int {
 
 // Wipes the canvas, and returns a pen that draws on it in the scene's units.
 fn clean_pen(canvas: HTMLCanvasElement, look: Look) -> Pen {
-  scale = F64(look.pixels_wide) / width
   if canvas.width != look.pixels_wide {
     canvas.width = look.pixels_wide
-    canvas.height = (height * scale).to_int_clamped(1, 4096)
+    canvas.height = (F64(look.pixels_wide) * height / width).to_int_clamped(1, 4096)
   }
 
   pen = canvas.get_context("2d") else panic("this browser has no 2D canvas")
-  pen.set_transform(scale, 0, 0, scale, 0, 0)
+  (scale, corner) = (F64(look.pixels_wide) / look.shot.span, look.shot.corner)
+  pen.set_transform(scale, 0, 0, scale, -corner.x * scale, -corner.y * scale)
   pen.clear_rect(0, 0, width, height)
   pen.line_cap = :round
   pen.line_join = :round

@@ -1,0 +1,82 @@
+import test_tabs { BrowserTab, TestColor, css, wait }
+import ./helpers { innocent_number, next_round, on_canvas, open_with, saved_in, wait_for_freeze }
+import ./record { Record }
+import ./vector { Vector }
+import ./words
+
+with test_tabs
+
+const fresh = Record { seed: 11 }
+const slider = "Moment in the replay"
+
+fn after_a_miss() -> BrowserTab {
+  tab = open_with(fresh)
+  tab.click("Begin the watch")
+  wait_for_freeze()
+  tab.click("Stone {innocent_number(next_round(fresh))}")
+  tab
+}
+
+fn color_seen(tab: BrowserTab, shot: Camera, point: Vector) -> TestColor {
+  pixel = on_canvas(tab, shot.project(point))
+  tab.color_at(css("#hail"), pixel.x, pixel.y)
+}
+
+fn is_coral(color: TestColor) -> Bool { color.r > 220 and color.g < 170 and color.b < 160 }
+
+// A hollow mark has a dark middle, and a rim that's green.
+fn has_hollow_mark(tab: BrowserTab, shot: Camera, point: Vector) -> Bool {
+  pixel = on_canvas(tab, shot.project(point))
+  (middle, rim) = (color_seen(tab, shot, point), tab.color_at(css("#hail"), pixel.x + 4.5, pixel.y))
+  middle.a == 255 and middle.g < 60 and rim.g > 140 and rim.r < 140
+}
+
+test "the replay draws the false path in coral and the honest one in green, near or far" {
+  (tab, dealt) = (after_a_miss(), next_round(fresh))
+  tick = dealt.violation.start + 24
+  (fake, real) = (dealt.false_flight()[tick].position, dealt.honest[tick].position)
+  wait(1s)
+  expect not is_coral(color_seen(tab, close_up(dealt), fake))
+
+  wait(4s)
+  expect is_coral(color_seen(tab, close_up(dealt), fake))
+  expect has_hollow_mark(tab, close_up(dealt), real)
+  expect tab.texts(css(".account")) == [words.account(dealt)]
+
+  tab.click("Zoom out")
+  wait(1s)
+  expect is_coral(color_seen(tab, Camera {}, fake)) and has_hollow_mark(tab, Camera {}, real)
+}
+
+test "the replay runs five times slower, and can be paused, moved and run again" {
+  tab = after_a_miss()
+
+  // The camera takes 0.9 seconds to arrive, and a fifth of the next two seconds is 48 ticks.
+  wait(2900ms)
+  tab.click("Pause")
+  paused_at = tab.value(slider).to_int() else panic("the slider has no number")
+  expect 46 <= paused_at <= 48
+  wait(1s)
+  expect tab.value(slider) == "{paused_at}"
+
+  tab.click("Play")
+  wait(2s)
+  expect tab.value(slider) == "90"
+  tab.click("Replay")
+  expect tab.value(slider) == "0" and tab.is_visible("Pause")
+
+  tab.type(slider, "70")
+  wait(1s)
+  expect tab.value(slider) == "70" and tab.is_visible("Play")
+  expect saved_in(tab).outcomes.size == 1
+}
+
+test "the next storm can begin in the middle of a replay, and has the whole scene" {
+  tab = after_a_miss()
+  wait(2s)
+  tab.click("Next storm")
+  wait(100ms)
+  snow = on_canvas(tab, Vector { x: 10.0, y: 685.0 })
+  expect tab.color_at(css("#scenery"), snow.x, snow.y).r > 120
+  expect not tab.is_visible(slider)
+}
