@@ -94,6 +94,28 @@ aside { display: grid; gap: 1rem }
 .prompt footer { display: flex; gap: 0.6rem }
 .prompt footer button { flex: 1; height: 2.75rem; font-size: 1rem }
 
+.watch { display: flex; align-items: center; gap: 0.75rem; color: var(--muted-foreground); white-space: nowrap }
+.dots { display: flex; gap: 5px }
+.dots span { width: 11px; height: 11px; border-radius: 50%; background: var(--secondary) }
+.dots .hit { background: var(--honest) }
+.dots .miss { border: 2px solid var(--false); background: none }
+
+.senses ul { display: grid; gap: 0.85rem; margin: 0; padding: 0; list-style: none }
+.senses li { display: grid; grid-template-columns: auto 1fr auto; align-items: center; gap: 0.75rem; margin: 0 }
+.senses strong { font-weight: 600 }
+.senses small { display: block; color: var(--muted-foreground) }
+
+/* The rungs shrink from left to right, as the violations do. */
+.rungs { display: flex; gap: 3px; height: 9px; margin-block: 3px; clip-path: polygon(0 0, 100% 72%, 100% 100%, 0 100%) }
+.rungs span { flex: 1; background: var(--accent); transition: background 0.4s }
+.rungs .reached { background: var(--lamp) }
+
+.sketch { width: 3.4rem; padding: 4px; border-radius: 10px; background: var(--panel); fill: none }
+.sketch path { stroke: #dcecff; stroke-width: 1.8; stroke-linecap: round; stroke-linejoin: round }
+.sketch .ice { stroke: #5f8fd0; stroke-width: 2.5 }
+.sketch .honest { stroke: var(--honest); stroke-dasharray: 1.5 3.5 }
+.sketch .false { stroke: var(--false); stroke-width: 2.2 }
+
 .caught { color: var(--honest) }
 .missed { color: var(--false) }
 
@@ -102,5 +124,6 @@ aside { display: grid; gap: 1rem }
   .game > header { flex-wrap: wrap; gap: 0 0.5rem; padding-block: 0.5rem }
   .game > header h1 { font-size: 1.35rem }
   .game > main { grid-template-columns: minmax(0, 1fr); gap: 0 }
+  .watch { order: 1; width: 100%; justify-content: space-between; font-size: 0.85rem }
   .prompt { min-height: 14.5rem }
 }

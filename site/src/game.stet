@@ -9,6 +9,7 @@ import ./record { Record }
 import ./replay
 import ./scene { Answer, Hunt, Review, Scene }
 import ./storm { StoneIndex }
+import ./violation { Kind }
 
 const freeze = F64(storm_ticks)
 
@@ -41,6 +42,9 @@ pub live shot = @close_up.approached(@closeness)
 pub live is_hunting = @stage is :hunt(_)
 pub live is_frozen = @is_hunting and @clock >= freeze
 pub live can_look_again = @is_frozen and @stage is :hunt(hunt) and not hunt.is_second_look
+
+// The storm that's on the stage, or else the one that comes next, counting from 0.
+pub live storm_number: Size = @stage.ticket()?.number else @history.outcomes.size
 
 fn new_seed() -> u32 { u32(Random.below(1 << 32)) }
 
@@ -77,12 +81,25 @@ pub fn accuse(pick: StoneIndex) {
   :hunt(hunt) = @stage else return
   (ticket, is_caught) = (hunt.ticket, pick == hunt.round.culprit)
   is_counted = @saved.change(it => it.add(ticket, is_caught))
-  begin_review(Review { round: hunt.round, answer: Answer { ticket, pick, is_counted } })
+  next_level = if is_counted {
+    some(record.level_held(@history.outcomes, ticket.kind))
+  } else {
+    none
+  }
+
+  begin_review(Review { round: hunt.round, answer: Answer { ticket, pick, next_level } })
 }
 
 // The stones have no numbers until the storm freezes.
 pub fn accuse_number(number: Int) {
   if @is_frozen { accuse(picking.lineup(@stage.flights())[number - 1]) }
+}
+
+// Examples are dealt at an easy level, and aren't counted.
+pub fn show_example(kind: Kind) {
+  if not @is_hunting {
+    begin_review(Review { round: Frozen.of(dealer.deal(new_seed(), kind, 2)) })
+  }
 }
 
 fn begin_review(take review: Review) {

@@ -1,5 +1,6 @@
 // What can be on the stage.
 import ./citadel { Citadel }
+import ./level { Level }
 import ./physics { Flight }
 import ./record { Ticket }
 import ./round { Round }
@@ -7,8 +8,9 @@ import ./storm { StoneIndex, Storm }
 
 pub data Hunt { round: Frozen<Round>, ticket: Ticket, is_second_look: Bool = false }
 
-// An answer isn't counted if another tab has already given one for the same storm.
-pub data Answer { ticket: Ticket, pick: StoneIndex, is_counted: Bool }
+// `next_level` is where the answer left its kind. It's none if the answer wasn't counted, because
+// another tab had already given one.
+pub data Answer { ticket: Ticket, pick: StoneIndex, next_level: Level? }
 
 // A round that's shown as an example has no answer.
 pub data Review { round: Frozen<Round>, answer: Answer? = none }
@@ -31,5 +33,13 @@ pub fn Scene.flights(self) -> [Flight] {
     :lobby(hail) => hail.flights
     :hunt(hunt) => hunt.round.flights
     :review(review) => review.round.flights
+  }
+}
+
+pub fn Scene.ticket(self) -> Ticket? {
+  match self {
+    :lobby(_) => none
+    :hunt(hunt) => hunt.ticket
+    :review(review) => review.answer?.ticket
   }
 }

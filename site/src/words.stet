@@ -1,5 +1,7 @@
 // How the page speaks of violations.
+import ./level { Level, top_level }
 import ./physics { radius }
+import ./record { Outcome }
 import ./round { Round }
 import ./violation { Kind }
 
@@ -8,6 +10,27 @@ pub table title(kind: Kind) -> Str {
   :wrong_angle => "Leaves at a wrong angle"
   :early_turn  => "Turns before contact"
   :slow_fall   => "Falls too slowly"
+}
+
+pub fn tally(outcomes: [Outcome], kind: Kind) -> Text {
+  seen = outcomes.filter(outcome => outcome.kind == kind)
+  if seen.is_empty() {
+    "not met yet"
+  } else {
+    "caught {seen.count(it => it.is_caught)} of {seen.size}"
+  }
+}
+
+pub fn level_change(from: Level, to: Level) -> Text {
+  if to > from {
+    "This kind goes up to level {to}, where it's subtler."
+  } else if to < from {
+    "This kind goes back to level {to}, where it's bolder."
+  } else if to == top_level {
+    "This kind stays at level {to}, the subtlest there is."
+  } else {
+    "This kind stays at level {to}."
+  }
 }
 
 // Distances are given in a measure that the player can see.

@@ -73,7 +73,9 @@ fn parted_paths(pen: Pen, round: Round, clock: F64, pixel: F64) {
 
   // An outline shows where the honest stone meets the ice, which an early turn never does.
   for stone in round.honest[start + 1..clock.to_int_clamped(start) + 1] {
-    if stone.knock is not none { stroke_ring(pen, stone.position, radius, honest_color, 1.5 * pixel) }
+    if stone.knock is not none {
+      stroke_ring(pen, stone.position, radius, honest_color, 1.5 * pixel)
+    }
   }
 
   // This is the stone's outline at the moment that it began to cheat.

@@ -45,13 +45,21 @@ view Instructions() {
 }
 
 view Verdict(review: Review) {
-  if review.is_catch() {
+  if review.answer is none {
+    <h2>"An example"</h2>
+  } else if review.is_catch() {
     <h2 class="caught">"Caught it"</h2>
   } else {
     <h2 class="missed">"It got away"</h2>
   }
   <p class="account">{words.account(review.round)}</p>
-  if review.answer is some(answer) and not answer.is_counted {
-    <p class="muted">"Your record has moved on in another tab, so this storm isn't counted."</p>
+  if review.answer is some(answer) {
+    <p class="consequence muted">
+      if answer.next_level is some(next) {
+        {words.level_change(answer.ticket.level, next)}
+      } else {
+        "Your record has moved on in another tab, so this storm isn't counted."
+      }
+    </p>
   }
 }
