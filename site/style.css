@@ -116,6 +116,22 @@ aside { display: grid; gap: 1rem }
 .sketch .honest { stroke: var(--honest); stroke-dasharray: 1.5 3.5 }
 .sketch .false { stroke: var(--false); stroke-width: 2.2 }
 
+.senses footer { display: flex; align-items: center; justify-content: space-between; margin-top: 0.9rem }
+
+.report { width: min(50rem, 100vw - 1.5rem); max-width: none }
+.report .eyebrow { margin: 0; color: var(--lamp); font-size: 0.8rem; letter-spacing: 0.08em; text-transform: uppercase }
+.report h2 { margin: 0.3rem 0 0.5rem; font-size: 1.9rem; font-weight: 500; line-height: 1.15; outline: none }
+.report footer { display: flex; flex-wrap: wrap; justify-content: end; gap: 0.6rem; margin-top: 1.25rem }
+.report td { vertical-align: middle }
+.report .kind { display: flex; align-items: center; gap: 0.6rem }
+.report .sketch { flex: none; width: 2.9rem }
+.report .level { color: var(--lamp); font-size: 1.25rem }
+
+.staircase { display: inline-block; vertical-align: middle; width: 7.5rem; fill: none }
+.staircase polyline { stroke: #5f8fd0; stroke-width: 1.5 }
+.staircase circle { fill: var(--panel); stroke: var(--false); stroke-width: 1.6 }
+.staircase .hit { fill: var(--honest); stroke: var(--honest) }
+
 .caught { color: var(--honest) }
 .missed { color: var(--false) }
 

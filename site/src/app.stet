@@ -1,6 +1,10 @@
+import widgets/dialog
+import widgets/toasts
 import widgets/tooltips
+import ./game
 import ./views/controls { Controls }
 import ./views/prompt { Prompt }
+import ./views/report { Report }
 import ./views/senses { Senses, WatchDots }
 import ./views/stage { Stage }
 
@@ -20,6 +24,9 @@ view Page() {
         <Senses/>
       </aside>
     </main>
+    if game.is_report_open and game.can_open_report { <Report/> }
+    <dialog.ConfirmDialog/>
+    <toasts.ToastList/>
     <tooltips.Tooltips/>
   </div>
 }

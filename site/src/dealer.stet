@@ -1,7 +1,7 @@
 // Finds rounds. The dealer only proposes violations, and Round.judged decides which will do.
 import random { Rng }
 import ./citadel { Citadel }
-import ./level { Level, least_gap, most_gap }
+import ./level { Level, usual_gap }
 import ./physics { Flight, is_honest, tick_seconds }
 import ./referee { is_clean_bounce }
 import ./round { Round }
@@ -47,8 +47,7 @@ fn attempt(culprit: StoneIndex, kind: Kind, level: Level, edit rng: Rng) -> Roun
 fn fair_violations(fortress: Citadel, honest: Flight, kind: Kind, level: Level) -> List<Violation> {
   proved require is_honest(fortress, honest)
 
-  gap = (least_gap(level) + most_gap(level)) / 2.0
-  proposals(honest, kind, gap).filter(proposed => {
+  proposals(honest, kind, usual_gap(level)).filter(proposed => {
     round.check_violation(honest, falsify(fortress, honest, proposed), proposed, level) catch _ {
       return false
     }

@@ -5,7 +5,7 @@ import ./camera { Camera }
 import ./dealer
 import ./physics { storm_ticks, ticks_a_second }
 import ./picking
-import ./record { Record }
+import ./record { Record, storms_a_watch }
 import ./replay
 import ./scene { Answer, Hunt, Review, Scene }
 import ./storm { StoneIndex }
@@ -46,6 +46,13 @@ pub live can_look_again = @is_frozen and @stage is :hunt(hunt) and not hunt.is_s
 // The storm that's on the stage, or else the one that comes next, counting from 0.
 pub live storm_number: Size = @stage.ticket()?.number else @history.outcomes.size
 
+pub var is_report_open = false
+pub live can_open_report = not @is_hunting and @history.outcomes.size >= storms_a_watch
+
+// Whether the storm that's being replayed was the last of its watch.
+pub live has_ended_watch = @stage is :review(review) and review.answer?.next_level is not none
+  and @history.outcomes.size == @storm_number + 1 and @history.outcomes.size % storms_a_watch == 0
+
 fn new_seed() -> u32 { u32(Random.below(1 << 32)) }
 
 fn new_lobby() -> Scene {
@@ -58,6 +65,7 @@ fn show(take next: Scene, from: F64) {
   @scene_count += 1
   @clock = from
   @closeness = 0.0
+  @is_report_open = false
 
   // On a small screen, the stage may have been scrolled out of sight.
   Window.scroll_into_view("stage")
@@ -121,6 +129,19 @@ pub fn seek(tick: Int) {
 }
 
 pub fn toggle_close_up() { @is_close_up = not @is_close_up }
+
+pub fn open_report() { @is_report_open = @can_open_report }
+pub fn close_report() { @is_report_open = false }
+
+// What the main button does.
+pub fn go_on() {
+  if @has_ended_watch { open_report() } else { next_storm() }
+}
+
+pub fn start_over() {
+  @saved.set(Record { seed: new_seed() })
+  show(new_lobby(), 0.0)
+}
 
 task run_clock {
   var last_frame = await Window.next_frame()

@@ -20,6 +20,9 @@ pub table least_gap(level: Level) -> F64 {
 // There's an upper limit too, or a catch at a high level would say nothing about the player.
 pub fn most_gap(level: Level) -> F64 { least_gap(level) * 1.2 }
 
+// This is the gap that the dealer aims for.
+pub fn usual_gap(level: Level) -> F64 { (least_gap(level) + most_gap(level)) / 2.0 }
+
 // Every violation at a higher level is smaller than every violation at a lower one.
 pub proof fn violations_shrink(lower: Level, higher: Level) {
   claim if lower < higher { most_gap(higher) < least_gap(lower) }

@@ -14,8 +14,14 @@ pub view Prompt() {
     </div>
     <footer>
       if not game.is_hunting {
-        <button class="primary" autofocus on.click={game.next_storm()}>
-          if game.history.outcomes.is_empty() { "Begin the watch" } else { "Next storm" }
+        <button class="primary" autofocus on.click={game.go_on()}>
+          if game.has_ended_watch {
+            "See your reading"
+          } else if game.history.outcomes.is_empty() {
+            "Begin the watch"
+          } else {
+            "Next storm"
+          }
         </button>
       } else if game.can_look_again {
         <button on.click={game.look_again()}>"Watch once more"</button>

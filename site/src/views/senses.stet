@@ -1,5 +1,6 @@
 // How far the player has got with each kind of violation, and through the present watch.
 import icons { Icon }
+import widgets/dialog
 import ../game
 import ../level { top_level }
 import ../record { Outcome, storms_a_watch }
@@ -11,7 +12,26 @@ pub view Senses() {
     <ul>
       for kind in Kind.all { <Sense kind={kind}/> }
     </ul>
+    <footer>
+      if game.history.outcomes.size < storms_a_watch {
+        <small>"Your reading comes after {storms_a_watch} storms."</small>
+      } else {
+        <button class="small" disabled={game.is_hunting} on.click={game.open_report()}>"Your reading"</button>
+      }
+      if not game.history.outcomes.is_empty() {
+        <button class="ghost small" disabled={game.is_hunting} on.click={await ask_to_start_over()}>
+          "Start over"
+        </button>
+      }
+    </footer>
   </section>
+}
+
+fn ask_to_start_over() {
+  detail = "Your catches will be forgotten, and every kind will go back to level 1."
+  if await dialog.confirm("Start over?", detail: detail, accept: "Forget them", is_destructive: true) {
+    game.start_over()
+  }
 }
 
 view Sense(kind: Kind) {

@@ -1,0 +1,86 @@
+// The dialog that gives the player's reading at the end of a watch.
+import icons { Icon }
+import extra/data_table
+import widgets/dialog
+import widgets/toasts
+import ../game
+import ../level { top_level }
+import ../reading { Row }
+import ../record { Outcome, storms_a_watch }
+import ../words
+import ./senses { Sketch }
+
+pub view Report() {
+  live outcomes: List<Outcome> = game.history.whole_watches()
+  live watches = (@outcomes.size / storms_a_watch).with_noun("watch", "watches")
+
+  <dialog.Dialog class="report" aria-label="Your reading" on.close={game.close_report()}>
+    <p class="eyebrow">"Your reading, after {@watches}"</p>
+    <h2 tabindex="-1" autofocus>{reading.headline(@outcomes)}</h2>
+    <p class="muted">
+      "The higher a kind's level, the less it can stray before you notice. A lucky guess counts too, "
+      "so give the levels a few watches to settle."
+    </p>
+    <Findings outcomes={@outcomes}/>
+    <footer>
+      <button class="ghost" on.click={game.close_report()}>"Close"</button>
+      <button on.click={await copy_reading(@outcomes)}>
+        <Icon name={icons.clipboard}/>"Copy to share"
+      </button>
+      <button class="primary" on.click={game.next_storm()}>"Keep watching"</button>
+    </footer>
+  </dialog.Dialog>
+}
+
+fn copy_reading(outcomes: [Outcome]) {
+  if await Clipboard.write(reading.to_share(outcomes)) {
+    toasts.show("Your reading is on the clipboard.", kind: :success)
+  } else {
+    toasts.show("This browser wouldn't copy it.", kind: :error)
+  }
+}
+
+view Findings(outcomes: List<Outcome>) {
+  live columns = [
+    data_table.column("kind", "Cheat", sortable: false),
+    data_table.column("level", "Level", sortable: false),
+    data_table.column("caught", "Caught", sortable: false),
+    data_table.column("subtlest", "Subtlest catch", sortable: false),
+    data_table.column("seen", "Storm by storm", sortable: false),
+  ]
+  live findings = data_table.table(reading.rows(outcomes), row => row.kind.name, @columns)
+
+  <data_table.Table table={@findings} label="Your four senses">
+    view cell(row, field) {
+      match field {
+        "kind" => <span class="kind"><Sketch kind={row.kind}/>{words.title(row.kind)}</span>
+        "level" => <strong class="level">"{row.level}"</strong>
+        "caught" => "{row.caught} of {row.seen}"
+        "subtlest" => "{row.subtlest_text()}"
+        else => <Staircase outcomes={outcomes.filter(outcome => outcome.kind == row.kind)}/>
+      }
+    }
+  </data_table.Table>
+}
+
+const most_steps = 12
+
+// The levels of a kind's latest storms, with a full dot for a catch and a hollow one for a miss.
+view Staircase(outcomes: List<Outcome>) {
+  live steps: List<Outcome> = outcomes[max(0, outcomes.size - most_steps)..]
+  live points = List.filled_by(@steps.size, i => {
+    (6 + 108 * i / max(@steps.size - 1, 1), 5 + 4 * (top_level - @steps[i].level))
+  })
+
+  <svg
+    class="staircase"
+    viewBox="0 0 120 46"
+    role="img"
+    aria-label="Levels {@steps.map(step => "{step.level}").join(", ")}"
+  >
+    <polyline points={@points.map(((x, y)) => "{x},{y}").join(" ")}/>
+    for i, step in @steps key i {
+      <circle class.hit={step.is_caught} cx={@points[i].0} cy={@points[i].1} r="3.4"/>
+    }
+  </svg>
+}
