@@ -1,7 +1,9 @@
+import icons { Icon }
 import widgets/dialog
 import widgets/toasts
 import widgets/tooltips
 import ./game
+import ./sound
 import ./views/controls { Controls }
 import ./views/prompt { Prompt }
 import ./views/report { Report }
@@ -9,10 +11,20 @@ import ./views/senses { Senses, WatchDots }
 import ./views/stage { Stage }
 
 view Page() {
+  live sound_label = if sound.is_muted { "Turn the sound on" } else { "Turn the sound off" }
+
   <div class="game dark">
     <header>
       <h1>"The Impossible Hailstone"</h1>
       <WatchDots/>
+      <button
+        class="ghost icon"
+        aria-label={@sound_label}
+        data-tip={@sound_label}
+        on.click={sound.toggle()}
+      >
+        <Icon name={if sound.is_muted { icons.volume_x } else { icons.volume_2 }}/>
+      </button>
     </header>
     <main>
       <div class="theater">

@@ -108,3 +108,11 @@ test "two tabs that answer the same storm count it once" {
   expect not first.has_text(css(".prompt"), "isn't counted")
   expect saved_in(second).outcomes.map(outcome => outcome.is_caught) == [false]
 }
+
+test "the sound can be turned off, and stays off" {
+  tab = open_with(fresh)
+  tab.click("Turn the sound off")
+  tab.reload()
+  tab.click("Turn the sound on")
+  expect tab.attribute(css("header button"), "aria-label") == "Turn the sound off"
+}

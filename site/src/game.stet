@@ -2,12 +2,14 @@
 import random
 import storage
 import ./camera { Camera }
+import ./clatter
 import ./dealer
 import ./physics { storm_ticks, ticks_a_second }
 import ./picking
 import ./record { Record, storms_a_watch }
 import ./replay
 import ./scene { Answer, Hunt, Review, Scene }
+import ./sound
 import ./storm { StoneIndex }
 import ./violation { Kind }
 
@@ -66,6 +68,7 @@ fn show(take next: Scene, from: F64) {
   @clock = from
   @closeness = 0.0
   @is_report_open = false
+  sound.wake()
 
   // On a small screen, the stage may have been scrolled out of sight.
   Window.scroll_into_view("stage")
@@ -96,6 +99,7 @@ pub fn accuse(pick: StoneIndex) {
   }
 
   begin_review(Review { round: hunt.round, answer: Answer { ticket, pick, next_level } })
+  sound.announce(is_caught)
 }
 
 // The stones have no numbers until the storm freezes.
@@ -147,7 +151,9 @@ task run_clock {
   var last_frame = await Window.next_frame()
   loop {
     now = await Window.next_frame()
+    before = @clock
     advance(min(now - last_frame, longest_frame_ms) / 1000.0)
+    sound.play(clatter.between(@stage.flights(), before, @clock), is_slow: @stage is :review(_))
     last_frame = now
   }
 }
