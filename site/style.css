@@ -118,6 +118,8 @@ aside { display: grid; gap: 1rem }
 
 .senses footer { display: flex; align-items: center; justify-content: space-between; margin-top: 0.9rem }
 
+.keys { display: flex; justify-content: space-between; margin: 0; color: var(--muted-foreground); font-size: 0.85rem }
+
 .report { width: min(50rem, 100vw - 1.5rem); max-width: none }
 .report .eyebrow { margin: 0; color: var(--lamp); font-size: 0.8rem; letter-spacing: 0.08em; text-transform: uppercase }
 .report h2 { margin: 0.3rem 0 0.5rem; font-size: 1.9rem; font-weight: 500; line-height: 1.15; outline: none }

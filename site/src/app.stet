@@ -5,6 +5,7 @@ import widgets/tooltips
 import ./game
 import ./sound
 import ./views/controls { Controls }
+import ./views/keys { KeyHints }
 import ./views/prompt { Prompt }
 import ./views/report { Report }
 import ./views/senses { Senses, WatchDots }
@@ -13,7 +14,7 @@ import ./views/stage { Stage }
 view Page() {
   live sound_label = if sound.is_muted { "Turn the sound on" } else { "Turn the sound off" }
 
-  <div class="game dark">
+  <div class="game dark" on.keydown={keys.press(event)}>
     <header>
       <h1>"The Impossible Hailstone"</h1>
       <WatchDots/>
@@ -34,6 +35,7 @@ view Page() {
       <aside>
         <Prompt/>
         <Senses/>
+        <KeyHints/>
       </aside>
     </main>
     if game.is_report_open and game.can_open_report { <Report/> }
