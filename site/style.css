@@ -60,11 +60,14 @@ aside { display: grid; gap: 1rem }
   border-radius: 14px;
   background: var(--night);
   box-shadow: 0 0 0 1px var(--line);
-  scroll-margin-block: 4rem;
+  scroll-margin-bottom: 4rem;
 }
 
 .stage canvas { position: absolute; inset: 0; width: 100%; height: 100% }
 .stage.hunting { cursor: crosshair; touch-action: none }
+
+/* Nothing may lie over the stage while a stone could be cheating. */
+.game:has(.hunting) :is(.toasts, .floating-panel) { visibility: hidden }
 
 .controls { display: flex; align-items: center; justify-content: center; gap: 0.6rem; height: 4rem }
 .controls p { margin: 0; text-align: center }
@@ -140,8 +143,10 @@ aside { display: grid; gap: 1rem }
 @media (max-width: 52rem) and (orientation: portrait), (max-width: 38rem) {
   .game { max-width: calc(var(--stage-width) + 1.5rem); padding: 0 0.75rem 1.5rem }
   .game > header { flex-wrap: wrap; gap: 0 0.5rem; padding-block: 0.5rem }
-  .game > header h1 { font-size: 1.35rem }
+  .game > header h1 { font-size: 1.3rem }
   .game > main { grid-template-columns: minmax(0, 1fr); gap: 0 }
   .watch { order: 1; width: 100%; justify-content: space-between; font-size: 0.85rem }
+  .dots { gap: 3px }
+  .dots span { width: 9px; height: 9px }
   .prompt { min-height: 14.5rem }
 }

@@ -97,6 +97,7 @@ test "the storm waits while the tab is hidden" {
 }
 
 test "two tabs that answer the same storm count it once" {
+  set_time_limit(120s)
   (first, second) = (open_with(fresh), open_tab("/"))
   second.set_frame_rate(20)
   first.click("Begin the watch")

@@ -1,0 +1,75 @@
+import test_tabs { BrowserTab, css, wait }
+import ../helpers { heading, next_round, on_canvas, open_with, wait_for_freeze }
+import ../physics { storm_ticks }
+import ../record { Outcome, Record }
+
+with test_tabs
+
+const fresh = Record { seed: 31 }
+
+fn expect_in_window(tab: BrowserTab, target: Str, across: Int, down: Int) {
+  box = tab.bounding_box(target)
+  expect box.x >= 0.0 and box.x + box.width <= F64(across)
+  expect box.y >= -0.5 and box.y + box.height <= F64(down) + 0.5
+}
+
+test "the whole stage is in the window when a storm starts, whatever the screen" {
+  set_time_limit(120s)
+  (across, down) = each((1366, 650), (820, 1180), (390, 660), (320, 480), (844, 340))
+  tab = open_with(fresh, width: across, height: down)
+  tab.click("Show an example: Falls too slowly")
+  wait(100ms)
+  expect_in_window(tab, css("#stage"), across, down)
+  tab.click("Begin the watch")
+  wait(100ms)
+  expect_in_window(tab, css("#stage"), across, down)
+  expect not tab.overflows_horizontally(css("html"))
+}
+
+test "on a phone, a finger catches the stone under it, and the replay is in the window" {
+  (tab, dealt) = (open_with(fresh, width: 320, height: 480), next_round(fresh))
+  tab.click("Begin the watch")
+  wait_for_freeze()
+  expect_in_window(tab, css(".lineup"), 320, 480)
+  spot = on_canvas(tab, dealt.false_flight()[storm_ticks].position)
+  tab.finger_down(css("#hail"), spot.x, spot.y)
+  tab.finger_up()
+  wait(100ms)
+  expect heading(tab) == "Caught it"
+  expect_in_window(tab, css("#stage"), 320, 480)
+}
+
+test "a notice that's still showing is hidden once a storm starts" {
+  miss = Outcome { kind: :slow_fall, level: 1, is_caught: false }
+  tab = open_with(Record { seed: 1, outcomes: List.filled(12, miss) })
+  tab.click("Your reading")
+  tab.click("Copy to share")
+  expect tab.is_visible("Your reading is on the clipboard.")
+  tab.click("Keep watching")
+  expect not tab.is_visible("Your reading is on the clipboard.")
+}
+
+test "a frozen storm is painted again at a new size, with each number on its stone" {
+  (tab, dealt) = (open_with(fresh), next_round(fresh))
+  tab.click("Begin the watch")
+  wait_for_freeze()
+  tab.resize(1000, 600)
+  wait(100ms)
+
+  // The stone that's pointed at turns gold, and the others stay white.
+  places = dealt.flights.map(flight => flight[storm_ticks].position)
+  pointer = on_canvas(tab, places[4])
+  tab.point_at(css("#hail"), pointer.x, pointer.y)
+  wait(100ms)
+  for i, place in places {
+    rim = on_canvas(tab, place + Vector { x: 10.5 })
+    color = tab.color_at(css("#hail"), rim.x, rim.y)
+    expect color.r > 230 and (color.b < 160) == (i == 4)
+  }
+}
+
+test "random use never breaks the page" {
+  set_time_limit(120s)
+  tab = open_with(fresh)
+  tab.run_random_steps(30)
+}
