@@ -21,7 +21,7 @@ expect under_way.next_ticket().kind == :wrong_angle
 
 test "each kind shows its own level and tally, and the dots show the watch" {
   tab = open_with(under_way)
-  expect tab.texts(css(".senses small")) == [
+  expect tab.texts(css(".senses li small")) == [
     "Level 1 · not met yet",
     "Level 3 · caught 1 of 1",
     "Level 2 · caught 1 of 2",
@@ -40,7 +40,7 @@ test "a catch raises its kind's level, and that outlasts a reload" {
   expect tab.is_visible("This kind goes up to level 5, where it's subtler.")
   expect tab.is_visible("Watch 1, storm 5 of 12")
   tab.reload()
-  expect tab.texts(css(".senses small"))[1] == "Level 5 · caught 2 of 2"
+  expect tab.texts(css(".senses li small"))[1] == "Level 5 · caught 2 of 2"
   expect tab.is_visible("Watch 1, storm 6 of 12")
 }
 
@@ -50,7 +50,7 @@ test "a miss lowers its kind's level" {
   wait_for_freeze()
   tab.click("Stone {innocent_number(next_round(under_way))}")
   expect tab.is_visible("This kind goes back to level 2, where it's bolder.")
-  expect tab.texts(css(".senses small"))[1] == "Level 2 · caught 1 of 2"
+  expect tab.texts(css(".senses li small"))[1] == "Level 2 · caught 1 of 2"
 }
 
 test "an example is of the kind asked for, isn't counted, and can't interrupt a storm" {
