@@ -150,3 +150,10 @@ aside { display: grid; gap: 1rem }
   .dots span { width: 9px; height: 9px }
   .prompt { min-height: 14.5rem }
 }
+
+/* On a phone that's held sideways, the header scrolls away and leaves its room to the stage. */
+@media (max-height: 30rem) and (orientation: landscape) {
+  .game { --side: 18rem; --stage-width: max(18rem, (100dvh - 4.25rem) * 4 / 3) }
+  .game > header { min-height: 2.75rem }
+  .game > header h1 { font-size: 1.2rem }
+}

@@ -52,8 +52,10 @@ pub var is_report_open = false
 pub live can_open_report = not @is_hunting and @history.outcomes.size >= storms_a_watch
 
 // Whether the storm that's being replayed was the last of its watch.
-pub live has_ended_watch = @stage is :review(review) and review.answer?.next_level is not none
-  and @history.outcomes.size == @storm_number + 1 and @history.outcomes.size % storms_a_watch == 0
+pub live has_ended_watch = @stage is :review(review)
+  and review.answer?.next_level is not none
+  and @history.outcomes.size == @storm_number + 1
+  and @history.outcomes.size % storms_a_watch == 0
 
 fn new_seed() -> u32 { u32(Random.below(1 << 32)) }
 

@@ -38,7 +38,7 @@ pub fn in_stones(distance: F64) -> Text { "{(distance / (2.0 * radius)).to_fixed
 
 // What the culprit did, and how far that took it.
 pub fn account(round: Round) -> Text {
-  "{deed(round)} That put it {in_stones(round.gap())} off its honest path."
+  "{deed(round)} That put it {in_stones(round.gap())} from where it should have been."
 }
 
 fn deed(round: Round) -> Text {

@@ -101,9 +101,10 @@ fn labels(pen: Pen, review: Review, clock: F64, camera: Camera, pixel: F64) {
     }
   }
 
-  // The two labels point away from each other, along the gap, so they never overlap.
-  tick = round.widest_tick()
-  apart = (round.false_flight()[tick].position - round.honest[tick].position) / round.gap()
+  // The two labels go on opposite sides, where they cover neither each other nor a steep path.
+  tick = replay.last_tick(round)
+  offset = round.false_flight()[tick].position - round.honest[tick].position
+  apart = at(0.95.copysign(offset.x), 0.3.copysign(offset.y))
   label(
     pen,
     "the cheat",

@@ -16,7 +16,9 @@ pub view Senses() {
       if game.history.outcomes.size < storms_a_watch {
         <small>"Your reading comes after {storms_a_watch} storms."</small>
       } else {
-        <button class="small" disabled={game.is_hunting} on.click={game.open_report()}>"Your reading"</button>
+        <button class="small" disabled={game.is_hunting} on.click={game.open_report()}>
+          "Your reading"
+        </button>
       }
       if not game.history.outcomes.is_empty() {
         <button class="ghost small" disabled={game.is_hunting} on.click={await ask_to_start_over()}>
@@ -29,7 +31,12 @@ pub view Senses() {
 
 fn ask_to_start_over() {
   detail = "Your catches will be forgotten, and every kind will go back to level 1."
-  if await dialog.confirm("Start over?", detail: detail, accept: "Forget them", is_destructive: true) {
+  if await dialog.confirm(
+    "Start over?",
+    detail: detail,
+    accept: "Forget them",
+    is_destructive: true,
+  ) {
     game.start_over()
   }
 }

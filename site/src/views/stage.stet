@@ -8,6 +8,7 @@ import ../paint/hail
 import ../paint/lineup
 import ../paint/scenery
 import ../paint/shapes { Pen }
+import ../physics { storm_ticks }
 import ../picking
 import ../storm { StoneIndex }
 import ../vector { Vector }
@@ -15,6 +16,8 @@ import ../vector { Vector }
 // How far from a stone a press may land, in the scene's units and at the least in pixels.
 const reach = 55.0
 const least_reach_pixels = 32.0
+
+const melt_ticks = 60.0
 
 var pointed_at: StoneIndex? = none
 
@@ -95,6 +98,11 @@ fn paint_hail(pen: Pen, pixel: F64) {
     return
   }
 
+  // The lobby's storm goes round and round, so its stones melt away before it starts again.
+  if game.stage is :lobby(_) {
+    pen.global_alpha = min((F64(storm_ticks) - game.clock) / melt_ticks, 1.0)
+  }
+
   hail.paint(pen, game.stage.flights(), game.clock)
   if game.is_frozen { lineup.paint(pen, game.stage.flights(), @pointed_at, pixel) }
 }
@@ -114,6 +122,7 @@ fn clean_pen(canvas: HTMLCanvasElement, look: Look) -> Pen {
   (scale, corner) = (F64(look.pixels_wide) / look.shot.span, look.shot.corner)
   pen.set_transform(scale, 0, 0, scale, -corner.x * scale, -corner.y * scale)
   pen.clear_rect(0, 0, width, height)
+  pen.global_alpha = 1
   pen.line_cap = :round
   pen.line_join = :round
   pen
