@@ -2,7 +2,7 @@
 import random { Rng }
 import ./citadel { Citadel }
 import ./level { Level, usual_gap }
-import ./physics { Flight, is_honest, tick_seconds }
+import ./physics { Flight, tick_seconds }
 import ./referee { is_clean_bounce }
 import ./round { Round }
 import ./storm { StoneIndex, stone_count }
@@ -45,8 +45,6 @@ fn attempt(culprit: StoneIndex, kind: Kind, level: Level, edit rng: Rng) -> Roun
 }
 
 fn fair_violations(fortress: Citadel, honest: Flight, kind: Kind, level: Level) -> List<Violation> {
-  proved require is_honest(fortress, honest)
-
   proposals(honest, kind, usual_gap(level)).filter(proposed => {
     round.check_violation(honest, falsify(fortress, honest, proposed), proposed, level) catch _ {
       return false

@@ -36,10 +36,10 @@ pub type Round {
   }
   // The false path gets far enough from the honest one for the level, and not much further.
   claim any tick in @violation.start..=@violation.judged_until() {
-    gap_at(@honest, @flights[@culprit], tick) >= least_gap(@level)
+    @flights[@culprit][tick].position.distance_to(@honest[tick].position) >= least_gap(@level)
   }
   claim every tick in @violation.start..=@violation.judged_until() {
-    not (gap_at(@honest, @flights[@culprit], tick) > most_gap(@level))
+    not (@flights[@culprit][tick].position.distance_to(@honest[tick].position) > most_gap(@level))
   }
 
 pub type Rejection = out_of_view | muddled | too_close | too_far | crowded

@@ -68,8 +68,7 @@ pub spec fn cheats_once(citadel: Citadel, flight: [Stone], violation: Violation)
 
 // The flight of the same stone if it commits the violation.
 pub fn falsify(citadel: Citadel, honest: Flight, violation: Violation) -> Flight {
-  proved require is_honest(citadel, honest)
-  claim cheats_once(citadel, result, violation)
+  claim if is_honest(citadel, honest) { cheats_once(citadel, result, violation) }
   claim every tick in 0..=violation.start { identical(result[tick], honest[tick]) }
 
   var flight: List<Stone> = honest[..violation.start + 1]
