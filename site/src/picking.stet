@@ -29,7 +29,3 @@ pub fn lineup(flights: [Flight]) -> List<StoneIndex> {
     .filled_by(stone_count, i => StoneIndex(i))
     .sorted_by(i => { flights[i][storm_ticks].position.x.ordered_bits() })
 }
-
-pub fn number_of(flights: [Flight], stone: StoneIndex) -> Int {
-  (lineup(flights).find(stone) else panic("every stone is in the lineup")) + 1
-}

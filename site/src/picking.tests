@@ -41,5 +41,4 @@ test "a stone that's still above the scene can't be picked" {
 test "the stones are numbered from left to right" {
   flights = [500.0, 90.0, 300.0, 800.0, 100.0, 700.0, 200.0, 900.0, 40.0].map(x => passing(x, 9.0))
   expect lineup(flights).map(i => Int(i)) == [8, 1, 4, 6, 2, 0, 5, 3, 7]
-  expect number_of(flights, 0) == 6
 }

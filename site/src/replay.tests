@@ -1,5 +1,8 @@
 import test_tabs { BrowserTab, TestColor, css, wait }
-import ./helpers { innocent_number, next_round, on_canvas, open_with, saved_in, wait_for_freeze }
+import ./helpers {
+  innocent_number, next_round, on_canvas, open_with, press_at, saved_in, wait_for_freeze,
+}
+import ./physics
 import ./record { Record }
 import ./vector { Vector }
 import ./words
@@ -24,6 +27,8 @@ fn color_seen(tab: BrowserTab, shot: Camera, point: Vector) -> TestColor {
 
 fn is_coral(color: TestColor) -> Bool { color.r > 220 and color.g < 170 and color.b < 160 }
 
+fn is_gold(color: TestColor) -> Bool { color.r > 200 and color.g > 180 and color.b < 170 }
+
 // A hollow mark has a dark middle, and a rim that's green.
 fn has_hollow_mark(tab: BrowserTab, shot: Camera, point: Vector) -> Bool {
   pixel = on_canvas(tab, shot.project(point))
@@ -46,6 +51,43 @@ test "the replay draws the false path in coral and the honest one in green, near
   tab.click("Zoom out")
   wait(1s)
   expect is_coral(color_seen(tab, Camera {}, fake)) and has_hollow_mark(tab, Camera {}, real)
+}
+
+test "each path runs between its marks, and ends at the right stone" {
+  (tab, dealt) = (after_a_miss(), next_round(fresh))
+  (shot, start) = (close_up(dealt), dealt.violation.start)
+  wait(5s)
+  between = [20, 21, 22, 26, 27, 28].map(ticks => start + ticks)
+  expect between.all(tick => is_coral(color_seen(tab, shot, dealt.false_flight()[tick].position)))
+
+  // The honest path is dashed, so only some of these fall on it.
+  expect between.any(tick => color_seen(tab, shot, dealt.honest[tick].position).g > 200)
+
+  beside = Vector { x: -4.0, y: -2.0 }
+  stone = color_seen(tab, shot, dealt.false_flight()[start + 48].position + beside)
+  ghost = color_seen(tab, shot, dealt.honest[start + 48].position + beside)
+  expect stone.r > 230 and stone.b > 230 and stone.a == 255
+  expect ghost.g > ghost.r + 40 and ghost.a < 200
+}
+
+test "the stone that was wrongly picked has a gold ring, and no other has" {
+  (tab, dealt) = (open_with(fresh), next_round(fresh))
+
+  // This stone has left the cloud by the time of the violation.
+  picked = 2
+  expect dealt.culprit != picked
+  tab.click("Begin the watch")
+  wait_for_freeze()
+  press_at(tab, dealt.flights[picked][physics.storm_ticks].position)
+  tab.click("Zoom out")
+  wait(5s)
+  var ringed = List<Int>()
+  for i, flight in dealt.flights {
+    rim = flight[last_tick(dealt)].position + Vector { y: 9.0 }
+    if rim.y > 0.0 and is_gold(color_seen(tab, Camera {}, rim)) { ringed.push(i) }
+  }
+
+  expect ringed == [picked]
 }
 
 test "the replay runs five times slower, and can be paused, moved and run again" {

@@ -68,6 +68,27 @@ test "a frozen storm is painted again at a new size, with each number on its sto
   }
 }
 
+// How many pixels wide a stone's digit is, a little below its middle.
+fn digit_width(tab: BrowserTab, center: Vector) -> Int {
+  middle = on_canvas(tab, center)
+  var dark = List<Int>()
+  for x in -8..=8 {
+    if tab.color_at(css("#hail"), middle.x + F64(x), middle.y + 2.0).r < 130 { dark.push(x) }
+  }
+
+  (dark.last() else -1) - (dark.first() else 0) + 1
+}
+
+test "the stone that wears a thin 1 is the leftmost, and the eighth wears a fat 8" {
+  (tab, dealt) = (open_with(fresh), next_round(fresh))
+  tab.click("Begin the watch")
+  wait_for_freeze()
+  places = dealt.flights.map(flight => flight[storm_ticks].position)
+  from_left = places.sorted_by(place => place.x.to_int_clamped())
+  expect 1 <= digit_width(tab, from_left[0]) <= 4
+  expect digit_width(tab, from_left[7]) >= 7
+}
+
 test "random use never breaks the page" {
   set_time_limit(120s)
   tab = open_with(fresh)
