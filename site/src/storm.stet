@@ -74,8 +74,9 @@ pub fn around(
 
   var flights = List<Flight>()
   for turn in 0..stone_count {
+    // The stones so far already make a storm, apart from their number.
     invariant every flight in flights { is_honest(fortress, flight) }
-    invariant all_stay_apart(flights)
+    invariant all_stay_apart(flights)  // Each was checked against those before it.
 
     flight = if turn == planted_turn {
       planted
