@@ -14,15 +14,23 @@ fn oddity(round: Round, before: Stone, after: Stone) -> Kind? {
     if has_ice { return odd_bounce(expected, after.velocity, knock.normal) }
   }
 
-  is_wedged =
-    expected.length() < 30.0 and round.citadel.surface_near(after.position, 9.01) is not none
-  if is_wedged { return none }
+  if is_jammed(round, before, after, expected.length()) { return none }
   if change.length() < 1e-6 { return none }
   if change.length() < 30.0 and change.x == 0.0 and change.y < 0.0 {
     :slow_fall
   } else {
     :early_turn
   }
+}
+
+// A stone in a gutter may stop dead, but only if it's too slow to climb out of the ice that it's
+// in.
+fn is_jammed(round: Round, before: Stone, after: Stone, speed: F64) -> Bool {
+  ice = round.citadel.surface_near(after.position, 9.0 + speed / 120.0) else return false
+  depth = 9.0 - ice.distance + speed / 120.0
+  after.position == before.position
+    and after.velocity.length() == 0.0
+    and speed * speed <= 2.0 * 520.0 * depth
 }
 
 fn odd_bounce(incoming: Vector, outgoing: Vector, normal: Vector) -> Kind? {
@@ -70,6 +78,10 @@ test "an onlooker finds just the one cheat, whatever the seed" (
 ) {
   set_time_limit(120s)
   expect_one_cheat(seed, kind, level)
+}
+
+test "a stone that jams between a spire and a wall isn't taken for a cheat" {
+  expect_one_cheat(458801, :high_bounce, 1)
 }
 
 test "a seed always deals the same round" {
