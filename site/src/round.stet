@@ -3,7 +3,8 @@
 import ./citadel { Citadel }
 import ./level { Level, least_gap, most_gap }
 import ./physics { Flight, is_honest, obeys }
-import ./referee { clearance, gap_at, is_in_frame, lead_ticks }
+import ./promises
+import ./referee { gap_at }
 import ./storm { StoneIndex, Storm, all_stay_apart, stay_apart, stone_count }
 import ./violation { Violation, cheats_once, falsify }
 
@@ -21,26 +22,25 @@ pub type Round {
   claim every i, flight in @flights { i == @culprit or is_honest(@citadel, flight) }
   claim cheats_once(@citadel, @flights[@culprit], @violation)
   claim not obeys(@citadel, @flights[@culprit], @violation.start)
+  claim promises.is_honest_except(
+    @citadel,
+    @flights[@culprit],
+    @violation.start,
+    if @violation.kind() == :slow_fall { 36 } else { 1 },
+  )
   claim all_stay_apart(@flights)
   // The honest path is the same stone's, had it kept to the laws.
   claim is_honest(@citadel, @honest)
   claim every tick in 0..=@violation.start { identical(@flights[@culprit][tick], @honest[tick]) }
-  // The violation happens in clear view.
-  claim every tick in @violation.start - lead_ticks..=@violation.judged_until() {
-    is_in_frame(@flights[@culprit][tick].position) and is_in_frame(@honest[tick].position)
-  }
+  // The violation happens in clear view, and the cheat is still there to be picked at the end.
+  claim promises.is_in_view(@flights[@culprit], @violation.start)
+  claim promises.is_in_view(@honest, @violation.start)
   claim every i, other in @flights {
-    i == @culprit or every tick in @violation.start - lead_ticks..=@violation.judged_until() {
-      @flights[@culprit][tick].position.distance_to(other[tick].position) >= clearance
-    }
+    i == @culprit or promises.is_clear_of(other, @flights[@culprit], @violation.start)
   }
+  claim promises.ends_in_sight(@flights[@culprit])
   // The false path gets far enough from the honest one for the level, and not much further.
-  claim any tick in @violation.start..=@violation.judged_until() {
-    @flights[@culprit][tick].position.distance_to(@honest[tick].position) >= least_gap(@level)
-  }
-  claim every tick in @violation.start..=@violation.judged_until() {
-    not (@flights[@culprit][tick].position.distance_to(@honest[tick].position) > most_gap(@level))
-  }
+  claim promises.strays_by(least_gap(@level), @honest, @flights[@culprit], @violation.start)
 
 pub type Rejection = out_of_view | muddled | too_close | too_far | crowded
 

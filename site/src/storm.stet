@@ -33,6 +33,11 @@ pub spec fn all_stay_apart(flights: [Flight]) -> Bool {
 
 // The laws say nothing of one stone hitting another, so no storm may have two that meet.
 pub fn stay_apart(a: Flight, b: Flight) -> Bool {
+  // The claims on Storm and Round rest on this, so it's held to the figures: a stone is 18 wide.
+  claim result
+    == (a[780].position.distance_to(b[780].position) > 32.0
+      and every tick in 0..=780 { a[tick].position.distance_to(b[tick].position) > 18.0 })
+
   for tick in 0..=storm_ticks {
     room = if tick == storm_ticks { picking_room } else { 2.0 * radius }
     if not (a[tick].position.distance_to(b[tick].position) > room) { return false }

@@ -1,0 +1,61 @@
+// What README.md promises of a round, for the claims on Round. The figures are written out on
+// purpose, and nothing here calls the referee, so a slip in a check can't change its claim too.
+import ./citadel { Citadel, height, snow_line, width }
+import ./physics { Flight, obeys, radius, storm_ticks, ticks_a_second }
+import ./storm { stone_count }
+import ./vector { Vector }
+import ./violation { Start }
+
+// The figures below are in these units: 120 ticks to a second, and 18 to a stone's width.
+pub proof fn units_are_as_promised() {
+  claim ticks_a_second == 120 and storm_ticks == 780
+  claim width == 960.0 and height == 720.0 and snow_line == 672.0
+  claim radius == 9.0 and stone_count == 9
+}
+
+// No violation starts in the storm's first second or its last.
+pub proof fn starts_are_mid_storm(tick: Int) {
+  claim (Start.of(tick) is not none) == (120 <= tick <= 660)
+}
+
+// The stone keeps to the laws at every tick, apart from so many on end.
+pub spec fn is_honest_except(
+  fortress: Citadel,
+  flight: Flight,
+  start: Int,
+  ticks: Int,
+) -> Bool {
+  every tick in 0..780 { start <= tick < start + ticks or obeys(fortress, flight, tick) }
+}
+
+// From 0.2 seconds before the start until 0.4 after, the stone is above the snow, and at least 40
+// from the top and the sides.
+pub spec fn is_in_view(flight: Flight, start: Int) -> Bool {
+  every tick in start - 24..=start + 48 { is_well_inside(flight[tick].position) }
+}
+
+spec fn is_well_inside(point: Vector) -> Bool {
+  40.0 <= point.x <= 920.0 and 40.0 <= point.y < 672.0
+}
+
+// For that same time, the two are at least two and a half stone widths apart.
+pub spec fn is_clear_of(other: Flight, flight: Flight, start: Int) -> Bool {
+  every tick in start - 24..=start + 48 {
+    flight[tick].position.distance_to(other[tick].position) >= 45.0
+  }
+}
+
+// Within 0.4 seconds of the start, the paths get this far apart, and no more than 1.2 times that.
+pub spec fn strays_by(distance: F64, honest: Flight, flight: Flight, start: Int) -> Bool {
+  (any tick in start..=start + 48 {
+    flight[tick].position.distance_to(honest[tick].position) >= distance
+  }) and every tick in start..=start + 48 {
+    not (flight[tick].position.distance_to(honest[tick].position) > distance * 1.2)
+  }
+}
+
+// When the storm freezes, the whole of the stone is below the top of the scene and between its
+// sides.
+pub spec fn ends_in_sight(flight: Flight) -> Bool {
+  9.0 <= flight[780].position.x <= 951.0 and flight[780].position.y >= 9.0
+}
