@@ -37,7 +37,12 @@ test "skipping far edges never misses the nearest one" (seed: u32) {
   edges = citadel.shells.flat_map(shell => copy shell.edges)
   for _ in 0..200 {
     point = Vector { x: roll(edit rng, 0.0, width), y: roll(edit rng, 0.0, height) }
-    least = edges.map(edge => edge.nearest_to(point).distance).filter(it => it < 20.0).min()
-    expect citadel.surface_near(point, 20.0)?.distance == least
+    distances = edges.map(edge => edge.nearest_to(point).distance)
+
+    // The physics looks 9 from a stone's center, and the referee as far as 45.
+    for reach in [9.0, 20.0, 45.0] {
+      expect citadel.surface_near(point, reach)?.distance
+        == distances.filter(it => it < reach).min()
+    }
   }
 }

@@ -46,10 +46,8 @@ fn attempt(culprit: StoneIndex, kind: Kind, level: Level, edit rng: Rng) -> Roun
 
 fn fair_violations(fortress: Citadel, honest: Flight, kind: Kind, level: Level) -> List<Violation> {
   proposals(honest, kind, usual_gap(level)).filter(proposed => {
-    round.check_violation(honest, falsify(fortress, honest, proposed), proposed, level) catch _ {
-      return false
-    }
-
+    flight = falsify(fortress, honest, proposed)
+    round.check_violation(fortress, honest, flight, proposed, level) catch _ { return false }
     true
   })
 }

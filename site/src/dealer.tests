@@ -57,11 +57,34 @@ fn oddities(round: Round) -> List<(Int, Int, Kind)> {
   found
 }
 
+// How much air there is between a stone's rim and the ice as it's painted. It tries every edge, and
+// doesn't use the search that the physics and the referee do.
+fn air_around(round: Round, center: Vector) -> F64 {
+  var nearest = 1e9
+  for building in round.citadel.buildings {
+    corners = building.outline()
+    for i in 1..corners.size {
+      (from, along) = (corners[i - 1], corners[i] - corners[i - 1])
+      share = ((center - from).dot(along) / along.dot(along)).clamp(0.0, 1.0)
+      nearest = min(nearest, center.distance_to(from + along * share))
+    }
+  }
+
+  nearest - 9.0
+}
+
+// At each level, this is 0.4 of the least that a cheat strays.
+const least_air = [36.0, 28.8, 22.8, 18.0, 14.4, 11.2, 8.8, 6.8, 5.2, 4.0]
+
 fn expect_one_cheat(seed: Int, kind: Kind, level: Level) {
   round = deal(seed, kind, level)
   ticks = if kind == :slow_fall { 36 } else { 1 }
   expect oddities(round)
     == List.filled_by(ticks, i => (Int(round.culprit), round.violation.start + i, kind))
+  if kind == :early_turn {
+    turned = round.false_flight()[round.violation.start + 1]
+    expect air_around(round, turned.position) >= least_air[level - 1]
+  }
 }
 
 test "an onlooker finds just the one cheat, for every kind at every level" {
@@ -82,6 +105,12 @@ test "an onlooker finds just the one cheat, whatever the seed" (
 
 test "a stone that jams between a spire and a wall isn't taken for a cheat" {
   expect_one_cheat(458801, :high_bounce, 1)
+}
+
+// The first of these once turned while it touched a wall, and the second 0.4 from the ice.
+test "an early turn isn't dealt beside ice that it could seem to have hit" {
+  expect_one_cheat(2192, :early_turn, 10)
+  expect_one_cheat(5323, :early_turn, 2)
 }
 
 test "a seed always deals the same round" {

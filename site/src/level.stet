@@ -28,7 +28,8 @@ pub proof fn violations_shrink(lower: Level, higher: Level) {
   claim if lower < higher { most_gap(higher) < least_gap(lower) }
 }
 
-// A cheat strays by five stone widths at the first level, and a little over half of one at the last.
+// A cheat strays by five stone widths at the first level, and a little over half of one at the
+// last.
 pub proof fn levels_span_what_is_promised() {
   claim top_level == 10 and least_gap(1) == 90.0 and least_gap(10) == 10.0
 }

@@ -1,7 +1,7 @@
 // What README.md promises of a round, for the claims on Round. The figures are written out on
 // purpose, and nothing here calls the referee, so a slip in a check can't change its claim too.
 import ./citadel { Citadel, height, snow_line, width }
-import ./physics { Flight, obeys, radius, storm_ticks, ticks_a_second }
+import ./physics { Flight, Stone, obeys, radius, storm_ticks, ticks_a_second }
 import ./storm { stone_count }
 import ./vector { Vector }
 import ./violation { Start }
@@ -19,13 +19,10 @@ pub proof fn starts_are_mid_storm(tick: Int) {
 }
 
 // The stone keeps to the laws at every tick, apart from so many on end.
-pub spec fn is_honest_except(
-  fortress: Citadel,
-  flight: Flight,
-  start: Int,
-  ticks: Int,
-) -> Bool {
-  every tick in 0..780 { start <= tick < start + ticks or obeys(fortress, flight, tick) }
+pub spec fn is_honest_except(fortress: Citadel, flight: Flight, start: Int, ticks: Int) -> Bool {
+  every tick in 0..780 {
+    start <= tick < start + ticks or obeys(fortress, flight, tick)
+  }
 }
 
 // From 0.2 seconds before the start until 0.4 after, the stone is above the snow, and at least 40
@@ -49,13 +46,19 @@ pub spec fn is_clear_of(other: Flight, flight: Flight, start: Int) -> Bool {
 pub spec fn strays_by(distance: F64, honest: Flight, flight: Flight, start: Int) -> Bool {
   (any tick in start..=start + 48 {
     flight[tick].position.distance_to(honest[tick].position) >= distance
-  }) and every tick in start..=start + 48 {
-    not (flight[tick].position.distance_to(honest[tick].position) > distance * 1.2)
-  }
+  })
+    and every tick in start..=start + 48 {
+      not (flight[tick].position.distance_to(honest[tick].position) > distance * 1.2)
+    }
 }
 
 // When the storm freezes, the whole of the stone is below the top of the scene and between its
 // sides.
 pub spec fn ends_in_sight(flight: Flight) -> Bool {
   9.0 <= flight[780].position.x <= 951.0 and flight[780].position.y >= 9.0
+}
+
+// There's at least this much air between the stone's rim and any ice.
+pub spec fn has_air(fortress: Citadel, stone: Stone, air: F64) -> Bool {
+  fortress.surface_near(stone.position, 9.0 + air) is none
 }

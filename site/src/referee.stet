@@ -1,5 +1,6 @@
 // The tests that a proposed violation has to pass before anyone is asked to spot it.
-import ./citadel { snow_line, width }
+import ./citadel { Citadel, snow_line, width }
+import ./level { Level, least_gap }
 import ./physics { Flight, Stone, radius }
 import ./vector { Vector }
 import ./violation { Violation }
@@ -16,6 +17,10 @@ const least_knock = 140.0
 
 // A slow fall is still a fall.
 const least_fall_speed = 30.0
+
+// An early turn needs this share of its level's gap as air on every side, so it shrinks with the
+// level as the gap does. With less, the stone could seem to have hit whatever is beside it.
+const least_air_share = 0.4
 
 pub fn is_in_frame(point: Vector) -> Bool {
   frame_margin <= point.x <= width - frame_margin and frame_margin <= point.y < snow_line
@@ -85,6 +90,18 @@ pub fn is_plain(honest: Flight, flight: Flight, violation: Violation) -> Bool {
       and is_flying(honest[start..last + 1])
       and flight[start..violation.end() + 1].all(stone => stone.velocity.y >= least_fall_speed)
   }
+}
+
+// An early turn takes no notice of the ice, so it has to be kept away from it.
+pub fn keeps_off_ice(citadel: Citadel, flight: Flight, violation: Violation, level: Level) -> Bool {
+  match violation.trick {
+    :turn(_) => has_air(citadel, flight[violation.start + 1], least_air_share * least_gap(level))
+    else => true
+  }
+}
+
+fn has_air(citadel: Citadel, stone: Stone, air: F64) -> Bool {
+  citadel.surface_near(stone.position, radius + air) is none
 }
 
 fn is_flying(ticks: [Stone]) -> Bool { ticks.all(stone => stone.is_flying()) }

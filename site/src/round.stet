@@ -39,10 +39,14 @@ pub type Round {
     i == @culprit or promises.is_clear_of(other, @flights[@culprit], @violation.start)
   }
   claim promises.ends_in_sight(@flights[@culprit])
+  // An early turn is made in clear air, where no ice could seem to have caused it.
+  claim if @violation.kind() == :early_turn {
+    promises.has_air(@citadel, @flights[@culprit][@violation.start + 1], 0.4 * least_gap(@level))
+  }
   // The false path gets far enough from the honest one for the level, and not much further.
   claim promises.strays_by(least_gap(@level), @honest, @flights[@culprit], @violation.start)
 
-pub type Rejection = out_of_view | muddled | too_close | too_far | crowded
+pub type Rejection = out_of_view | muddled | near_ice | too_close | too_far | crowded
 
 // The round in which this stone of the storm commits this violation, unless that would be unfair.
 pub fn Round.judged(
@@ -57,7 +61,7 @@ pub fn Round.judged(
 
   honest = storm.flights[culprit]
   flight = falsify(storm.citadel, honest, violation)
-  check_violation(honest, flight, violation, level)
+  check_violation(storm.citadel, honest, flight, violation, level)
 
   var flights = storm.flights
   flights[culprit] = flight
@@ -66,7 +70,13 @@ pub fn Round.judged(
 }
 
 // The part of the judgment that needs only the culprit.
-pub fn check_violation(honest: Flight, flight: Flight, violation: Violation, level: Level) {
+pub fn check_violation(
+  citadel: Citadel,
+  honest: Flight,
+  flight: Flight,
+  violation: Violation,
+  level: Level,
+) {
   is_in_view =
     referee.stays_in_frame(flight, violation) and referee.stays_in_frame(honest, violation)
   if not is_in_view { fail Rejection.out_of_view }
@@ -80,6 +90,8 @@ pub fn check_violation(honest: Flight, flight: Flight, violation: Violation, lev
   if not (referee.is_plain(honest, flight, violation) and storm.is_watchable(flight)) {
     fail Rejection.muddled
   }
+
+  if not referee.keeps_off_ice(citadel, flight, violation, level) { fail Rejection.near_ice }
 }
 
 fn check_room(flights: [Flight], culprit: StoneIndex, violation: Violation) {

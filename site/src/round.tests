@@ -1,3 +1,4 @@
+import ./citadel { Building }
 import ./storm { staged }
 import ./vector { Vector }
 import ./violation { Start, Trick }
@@ -55,4 +56,18 @@ test "a violation that isn't what its name says is rejected" {
 test "an early turn needs ice ahead of it" {
   expect judge(:turn(Vector { y: -1.0 }), landing - 8, 4) succeeds
   expect judge(:turn(Vector { y: -1.0 }), 135, 1) fails Rejection.muddled
+}
+
+// The staged stone turns early with this much air between its rim and a wall on its right.
+fn turn_beside_wall(air: F64, start: Start, level: Level) -> Round {
+  tower = Building { left: 309.0 + air, right: 400.0, eaves: 200.0, roof: :slope_left, rise: 1.0 }
+  turn = Violation { trick: :turn(Vector { y: -1.0 }), start }
+  Round.judged(staged(300.0, 100.0, towers: [tower]), 0, turn, level)
+}
+
+test "an early turn needs air on every side, and more of it at an easier level" {
+  expect turn_beside_wall(18.1, landing - 8, 4) succeeds
+  expect turn_beside_wall(17.9, landing - 8, 4) fails Rejection.near_ice
+  expect turn_beside_wall(8.9, landing - 4, 7) succeeds
+  expect turn_beside_wall(8.7, landing - 4, 7) fails Rejection.near_ice
 }

@@ -69,12 +69,12 @@ test "a stone that strays out of sight, or hits a corner hard, isn't watchable" 
   expect not is_watchable(flight)
 }
 
-// A storm over one wide, flat top at y = 400. Stone 0 drops at `x`, and steps onto the ice from
-// tick
-// 220. Stone 1 does the same at `neighbor`, and the others fall much later, well to the right.
-pub fn staged(x: F64, neighbor: F64) -> Storm {
-  terrace =
-    Citadel([Building { left: 0.0, right: 950.0, eaves: 400.001, roof: :slope_left, rise: 0.001 }])
+// A storm over one wide, flat top at y = 400, with any `towers` on it. Stone 0 drops at `x`, and
+// steps onto the ice from tick 220. Stone 1 does the same at `neighbor`, and the others fall much
+// later, well to the right.
+pub fn staged(x: F64, neighbor: F64, towers: List<Building> = []) -> Storm {
+  top = Building { left: 0.0, right: 950.0, eaves: 400.001, roof: :slope_left, rise: 0.001 }
+  terrace = Citadel(towers + [top])
   var flights = List<Flight>()
   for i in 0..stone_count {
     across = if i == 0 { x } else if i == 1 { neighbor } else { 500.0 + 50.0 * F64(i) }
