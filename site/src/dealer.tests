@@ -81,6 +81,10 @@ fn expect_one_cheat(seed: Int, kind: Kind, level: Level) {
   ticks = if kind == :slow_fall { 36 } else { 1 }
   expect oddities(round)
     == List.filled_by(ticks, i => (Int(round.culprit), round.violation.start + i, kind))
+  for stone in round.false_flight()[round.violation.start + 1..][..ticks] {
+    expect stone.knock is not none or air_around(round, stone.position) >= 0.0
+  }
+
   if kind == :early_turn {
     turned = round.false_flight()[round.violation.start + 1]
     expect air_around(round, turned.position) >= least_air[level - 1]
@@ -111,6 +115,12 @@ test "a stone that jams between a spire and a wall isn't taken for a cheat" {
 test "an early turn isn't dealt beside ice that it could seem to have hit" {
   expect_one_cheat(2192, :early_turn, 10)
   expect_one_cheat(5323, :early_turn, 2)
+}
+
+// These once cut about half a unit into the ice, and didn't bounce.
+test "a slow fall isn't dealt through ice that the honest stone just misses" {
+  expect_one_cheat(863, :slow_fall, 4)
+  expect_one_cheat(2098, :slow_fall, 7)
 }
 
 test "a seed always deals the same round" {

@@ -92,11 +92,13 @@ pub fn is_plain(honest: Flight, flight: Flight, violation: Violation) -> Bool {
   }
 }
 
-// An early turn takes no notice of the ice, so it has to be kept away from it.
+// An early turn and a slow fall take no notice of the ice, so they have to be kept away from it. A
+// slow fall that cut through the eaves would be a second violation.
 pub fn keeps_off_ice(citadel: Citadel, flight: Flight, violation: Violation, level: Level) -> Bool {
   match violation.trick {
     :turn(_) => has_air(citadel, flight[violation.start + 1], least_air_share * least_gap(level))
-    else => true
+    :lift(_) => flight[violation.start + 1..violation.end() + 1].all(it => has_air(citadel, it, 0.0))
+    :boost(_) | :twist(_) => true
   }
 }
 

@@ -43,6 +43,12 @@ pub type Round {
   claim if @violation.kind() == :early_turn {
     promises.has_air(@citadel, @flights[@culprit][@violation.start + 1], 0.4 * least_gap(@level))
   }
+  // A slow fall doesn't pass through ice as well.
+  claim if @violation.kind() == :slow_fall {
+    every tick in @violation.start + 1..=@violation.start + 36 {
+      promises.has_air(@citadel, @flights[@culprit][tick], 0.0)
+    }
+  }
   // The false path gets far enough from the honest one for the level, and not much further.
   claim promises.strays_by(least_gap(@level), @honest, @flights[@culprit], @violation.start)
 
