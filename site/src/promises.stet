@@ -4,7 +4,7 @@ import ./citadel { Citadel, height, snow_line, width }
 import ./physics { Flight, Stone, obeys, radius, storm_ticks, ticks_a_second }
 import ./storm { stone_count }
 import ./vector { Vector }
-import ./violation { Start }
+import ./violation { Start, Violation }
 
 // The figures below are in these units: 120 ticks to a second, and 18 to a stone's width.
 pub proof fn units_are_as_promised() {
@@ -61,4 +61,48 @@ pub spec fn ends_in_sight(flight: Flight) -> Bool {
 // There's at least this much air between the stone's rim and any ice.
 pub spec fn has_air(fortress: Citadel, stone: Stone, air: F64) -> Bool {
   fortress.surface_near(stone.position, 9.0 + air) is none
+}
+
+// The violation is what its name says, going by how the two stones move.
+pub spec fn is_true_to_its_name(violation: Violation, honest: Flight, flight: Flight) -> Bool {
+  (start, kind) = (violation.start, violation.kind())
+  (real, fake) = (honest[start + 1], flight[start + 1])
+  match violation.trick {
+    // It leaves the ice the same way as it should, but rises faster.
+    :boost(factor) => kind == :high_bounce
+      and bounce_together(real, fake)
+      and identical(fake.velocity, real.velocity * factor)
+      and fake.velocity.y < real.velocity.y < 0.0
+    // It leaves the ice as it should, but turned.
+    :twist(radians) => kind == :wrong_angle
+      and bounce_together(real, fake)
+      and identical(fake.velocity, real.velocity.rotated(radians))
+    // It bounces in the air, off ice that the honest stone goes on to hit.
+    :turn(normal) => kind == :early_turn
+      and real.knock is none
+      and fake.knock is some(knock)
+      and identical(knock.normal, normal)
+      and any tick in start + 2..=start + 48 { hits_ice_facing(honest[tick], normal) }
+    // It keeps falling, but more slowly than it should.
+    :lift(_) => kind == :slow_fall and every tick in start + 1..=start + 36 {
+      0.0 < flight[tick].velocity.y < honest[tick].velocity.y
+    }
+  }
+}
+
+// Both hit the same spot on a face of the ice.
+spec fn bounce_together(real: Stone, fake: Stone) -> Bool {
+  real.knock is some(knock)
+    and not knock.is_on_corner
+    and identical(fake.knock, real.knock)
+    and identical(fake.position, real.position)
+}
+
+spec fn hits_ice_facing(stone: Stone, normal: Vector) -> Bool {
+  stone.knock is some(knock) and knock.normal.distance_to(normal) <= 0.01
+}
+
+// While it's in clear view, no bounce but the false one could hide the violation or account for it.
+pub spec fn has_no_other_bounce(flight: Flight, start: Int) -> Bool {
+  every tick in start - 24..=start + 48 { tick == start + 1 or flight[tick].knock is none }
 }

@@ -79,14 +79,16 @@ pub fn is_plain(honest: Flight, flight: Flight, violation: Violation) -> Bool {
 
   (real, fake) = (honest[start + 1], flight[start + 1])
   match violation.trick {
-    :boost(factor) => factor > 1.0
+    :boost(_) => fake.velocity.y < real.velocity.y < 0.0
       and is_rising(real)
       and bounces_once(honest[start + 1..last + 1])
       and is_clean_bounce(real)
     :twist(_) => is_clean_bounce(real) and bounces_once(honest[start + 1..last + 1])
-    :turn(_) =>
-      real.is_flying() and is_clean_bounce(fake) and bounces_once(honest[start + 1..last + 1])
-    :lift(acceleration) => acceleration > 0.0
+    :turn(normal) => real.is_flying()
+      and is_clean_bounce(fake)
+      and bounces_once(honest[start + 1..last + 1])
+      and honest[start + 2..last + 1].any(stone => is_bounce_along(stone, normal))
+    :lift(_) => lags_behind(honest, flight, violation)
       and is_flying(honest[start..last + 1])
       and flight[start..violation.end() + 1].all(stone => stone.velocity.y >= least_fall_speed)
   }
@@ -97,7 +99,8 @@ pub fn is_plain(honest: Flight, flight: Flight, violation: Violation) -> Bool {
 pub fn keeps_off_ice(citadel: Citadel, flight: Flight, violation: Violation, level: Level) -> Bool {
   match violation.trick {
     :turn(_) => has_air(citadel, flight[violation.start + 1], least_air_share * least_gap(level))
-    :lift(_) => flight[violation.start + 1..violation.end() + 1].all(it => has_air(citadel, it, 0.0))
+    :lift(_) =>
+      flight[violation.start + 1..violation.end() + 1].all(it => has_air(citadel, it, 0.0))
     :boost(_) | :twist(_) => true
   }
 }
@@ -113,6 +116,19 @@ fn is_rising(stone: Stone) -> Bool { -stone.velocity.y >= stone.velocity.length(
 
 pub fn is_clean_bounce(stone: Stone) -> Bool {
   stone.knock is some(knock) and knock.speed >= least_knock and not knock.is_on_corner
+}
+
+// It has hit ice that faces this way, to within about half a degree.
+fn is_bounce_along(stone: Stone, normal: Vector) -> Bool {
+  stone.knock is some(knock) and knock.normal.distance_to(normal) <= 0.01
+}
+
+fn lags_behind(honest: Flight, flight: Flight, violation: Violation) -> Bool {
+  for tick in violation.start + 1..=violation.end() {
+    if not (flight[tick].velocity.y < honest[tick].velocity.y) { return false }
+  }
+
+  true
 }
 
 fn bounces_once(ticks: [Stone]) -> Bool {

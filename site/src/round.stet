@@ -6,7 +6,7 @@ import ./physics { Flight, is_honest, obeys }
 import ./promises
 import ./referee { gap_at }
 import ./storm { StoneIndex, Storm, all_stay_apart, stay_apart, stone_count }
-import ./violation { Violation, cheats_once, falsify }
+import ./violation { Violation, cheats_once, false_step, falsify }
 
 // `flights` is what the player sees, and `honest` is what the culprit should have done.
 pub type Round {
@@ -39,6 +39,9 @@ pub type Round {
     i == @culprit or promises.is_clear_of(other, @flights[@culprit], @violation.start)
   }
   claim promises.ends_in_sight(@flights[@culprit])
+  // The violation is the kind that the player is told it is.
+  claim promises.is_true_to_its_name(@violation, @honest, @flights[@culprit])
+  claim promises.has_no_other_bounce(@flights[@culprit], @violation.start)
   // An early turn is made in clear air, where no ice could seem to have caused it.
   claim if @violation.kind() == :early_turn {
     promises.has_air(@citadel, @flights[@culprit][@violation.start + 1], 0.4 * least_gap(@level))
@@ -83,6 +86,11 @@ pub fn check_violation(
   violation: Violation,
   level: Level,
 ) {
+  // Proving this here, and not in the caller, keeps the proof of a Round's claims quick.
+  claim if succeeds and makes_false_step(citadel, honest, flight, violation) {
+    promises.is_true_to_its_name(violation, honest, flight)
+  }
+
   is_in_view =
     referee.stays_in_frame(flight, violation) and referee.stays_in_frame(honest, violation)
   if not is_in_view { fail Rejection.out_of_view }
@@ -100,7 +108,27 @@ pub fn check_violation(
   if not referee.keeps_off_ice(citadel, flight, violation, level) { fail Rejection.near_ice }
 }
 
+// From the same place, one stone takes the honest step and the other the false one.
+spec fn makes_false_step(
+  citadel: Citadel,
+  honest: Flight,
+  flight: Flight,
+  violation: Violation,
+) -> Bool {
+  start = violation.start
+  obeys(citadel, honest, start)
+    and identical(flight[start + 1], false_step(citadel, violation.trick, honest[start]))
+}
+
 fn check_room(flights: [Flight], culprit: StoneIndex, violation: Violation) {
+  // Proving these here, and not in the caller, keeps the proof of a Round's claims quick.
+  claim if succeeds { all_stay_apart(flights) }
+  claim if succeeds {
+    every i, other in flights {
+      i == culprit or promises.is_clear_of(other, flights[culprit], violation.start)
+    }
+  }
+
   for i, other in flights {
     if i != culprit and not referee.stays_clear_of(other, flights[culprit], violation) {
       fail Rejection.crowded

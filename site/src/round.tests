@@ -58,6 +58,11 @@ test "an early turn needs ice ahead of it" {
   expect judge(:turn(Vector { y: -1.0 }), 135, 1) fails Rejection.muddled
 }
 
+test "an early turn has to be off the ice that's ahead, and not off some other slope" {
+  expect judge(:turn(Vector { y: -1.0 }.rotated(0.005)), landing - 8, 4) succeeds
+  expect judge(:turn(Vector { y: -1.0 }.rotated(0.02)), landing - 8, 4) fails Rejection.muddled
+}
+
 // The staged stone turns early with this much air between its rim and a wall on its right.
 fn turn_beside_wall(air: F64, start: Start, level: Level) -> Round {
   tower = Building { left: 309.0 + air, right: 400.0, eaves: 200.0, roof: :slope_left, rise: 1.0 }

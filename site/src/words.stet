@@ -38,6 +38,8 @@ pub fn in_stones(distance: F64) -> Text { "{(distance / (2.0 * radius)).to_fixed
 
 // What the culprit did, and how far that took it.
 pub fn account(round: Round) -> Text {
+  claim never panics
+
   "{deed(round)} That put it {in_stones(round.gap())} from where it should have been."
 }
 
