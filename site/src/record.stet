@@ -25,6 +25,9 @@ pub fn Ticket.round_seed(self) -> Int {
 }
 
 pub fn Record.next_ticket(self) -> Ticket {
+  claim result.seed == @seed and result.number == @outcomes.size
+  claim result.level == level_held(@outcomes, result.kind)
+
   kind = kinds_in_watch(@seed, @outcomes.size / storms_a_watch)[@outcomes.size % storms_a_watch]
   Ticket { seed: @seed, number: @outcomes.size, kind, level: level_held(@outcomes, kind) }
 }
@@ -45,6 +48,15 @@ pub fn Record.add(edit self, ticket: Ticket, is_caught: Bool) -> Bool {
     identical(self, old self)
   }
 
+  claim @seed == old @seed
+
+  // Nobody loses a level by a catch, gains one by a miss, or has another kind's level changed.
+  claim if result and is_caught { level_held(@outcomes, ticket.kind) >= ticket.level }
+  claim if result and not is_caught { level_held(@outcomes, ticket.kind) <= ticket.level }
+  claim every kind: Kind {
+    kind == ticket.kind or level_held(@outcomes, kind) == level_held(old @outcomes, kind)
+  }
+
   if ticket.seed != @seed or ticket.number != @outcomes.size { return false }
   @outcomes.push(Outcome { kind: ticket.kind, level: ticket.level, is_caught })
   true
@@ -52,6 +64,19 @@ pub fn Record.add(edit self, ticket: Ticket, is_caught: Bool) -> Bool {
 
 // The level at which this kind will next be played.
 pub fn level_held(outcomes: [Outcome], kind: Kind) -> Level {
+  claim if not outcomes.any(outcome => outcome.kind == kind) { result == 1 }
+
+  // A catch climbs two levels until that kind is first missed, and one after that. A miss drops
+  // one.
+  spec climb = if outcomes.all(it => it.kind != kind or it.is_caught) { 2 } else { 1 }
+  claim every at, latest in outcomes {
+    if latest.kind == kind
+        and every later in at + 1..outcomes.size { outcomes[later].kind != kind } {
+      result
+        == if latest.is_caught { min(latest.level + climb, 10) } else { max(latest.level - 1, 1) }
+    }
+  }
+
   last = outcomes.last_where(outcome => outcome.kind == kind) else return 1
   level_after(last, outcomes.any(outcome => outcome.kind == kind and not outcome.is_caught))
 }
