@@ -3,12 +3,11 @@ import random
 import storage
 import ./camera { Camera }
 import ./clatter
-import ./dealer
 import ./physics { storm_ticks, ticks_a_second }
 import ./picking
 import ./record { Record, storms_a_watch }
 import ./replay
-import ./scene { Answer, Hunt, Review, Scene }
+import ./scene { Hunt, Review, Scene }
 import ./sound
 import ./storm { StoneIndex }
 import ./violation { Kind }
@@ -77,31 +76,19 @@ fn show(take next: Scene, from: F64) {
 }
 
 pub fn next_storm() {
-  if @is_hunting { return }
-
-  ticket = @history.next_ticket()
-  dealt = dealer.deal(ticket.round_seed(), ticket.kind, ticket.level)
-  show(:hunt(Hunt { round: Frozen.of(dealt), ticket }), 0.0)
+  if not @is_hunting { show(:hunt(Hunt.next(@history)), 0.0) }
 }
 
 pub fn look_again() {
-  if @can_look_again and @stage is :hunt(hunt) {
-    show(:hunt(Hunt { ..hunt, is_second_look: true }), 0.0)
-  }
+  if @can_look_again and @stage is :hunt(hunt) { show(:hunt(hunt.second_look()), 0.0) }
 }
 
 pub fn accuse(pick: StoneIndex) {
   :hunt(hunt) = @stage else return
-  (ticket, is_caught) = (hunt.ticket, pick == hunt.round.culprit)
-  is_counted = @saved.change(it => it.add(ticket, is_caught))
-  next_level = if is_counted {
-    some(record.level_held(@history.outcomes, ticket.kind))
-  } else {
-    none
-  }
-
-  begin_review(Review { round: hunt.round, answer: Answer { ticket, pick, next_level } })
-  sound.announce(is_caught)
+  review = @saved.change(it => hunt.answer(pick, edit it))
+  is_catch = review.is_catch()
+  begin_review(review)
+  sound.announce(is_catch)
 }
 
 // The stones have no numbers until the storm freezes.
@@ -109,11 +96,8 @@ pub fn accuse_number(number: Int) {
   if @is_frozen { accuse(picking.lineup(@stage.flights())[number - 1]) }
 }
 
-// Examples are dealt at an easy level, and aren't counted.
 pub fn show_example(kind: Kind) {
-  if not @is_hunting {
-    begin_review(Review { round: Frozen.of(dealer.deal(new_seed(), kind, 2)) })
-  }
+  if not @is_hunting { begin_review(Review.example(new_seed(), kind)) }
 }
 
 fn begin_review(take review: Review) {

@@ -1,0 +1,35 @@
+// With this seed the fifth storm leaves at a wrong angle, which was last caught at level 3. That's
+// neither its first storm nor the record's last.
+const under_way = Record {
+  seed: 3,
+  outcomes: [
+    Outcome { kind: :wrong_angle, level: 1, is_caught: true },
+    Outcome { kind: :wrong_angle, level: 3, is_caught: true },
+    Outcome { kind: :slow_fall, level: 1, is_caught: false },
+    Outcome { kind: :early_turn, level: 1, is_caught: true },
+  ],
+}
+
+test "a storm is dealt at its kind's level, and the record and the verdict agree on each pick" {
+  hunt = Hunt.next(under_way)
+  expect hunt.round.violation.kind() == :wrong_angle and hunt.round.level == 5
+  for pick in 0..9 {
+    var history = copy under_way
+    review = hunt.second_look().answer(pick, edit history)
+    is_caught = pick == hunt.round.culprit
+    expect review.is_catch() == is_caught
+    expect history.outcomes[4..] == [Outcome { kind: :wrong_angle, level: 5, is_caught }]
+    expect review.answer?.next_level == (if is_caught { 7 } else { 4 })
+  }
+}
+
+test "a second answer to a storm gets its own verdict, but isn't counted" {
+  hunt = Hunt.next(under_way)
+  var history = copy under_way
+  _ = hunt.answer((hunt.round.culprit + 1) % 9, edit history)
+  late = hunt.answer(hunt.round.culprit, edit history)
+  expect late.is_catch() and late.answer?.next_level is none
+  expect history.outcomes[4..].map(outcome => outcome.is_caught) == [false]
+}
+
+test "an example is never a catch" { expect not Review.example(1, :slow_fall).is_catch() }
