@@ -3,6 +3,8 @@ import widgets/dialog
 import widgets/toasts
 import widgets/tooltips
 import ./game
+import ./record
+import ./scene
 import ./sound
 import ./views/controls { Controls }
 import ./views/keys { KeyHints }
@@ -10,6 +12,11 @@ import ./views/prompt { Prompt }
 import ./views/report { Report }
 import ./views/senses { Senses, WatchDots }
 import ./views/stage { Stage }
+
+// The record is forgotten only after the player has said yes, and only an answer is added to it.
+claim before game.start_over() { dialog.confirm returned true }
+claim never uses record.Record.add except [scene.Hunt.answer]
+claim never uses Storage.set except [game.accuse, game.start_over, sound.toggle]
 
 view Page() {
   live sound_label = if sound.is_muted { "Turn the sound on" } else { "Turn the sound off" }

@@ -17,6 +17,10 @@ fn is_stone_at(tab: BrowserTab, point: Vector) -> Bool {
   color.a == 255 and color.b > 240
 }
 
+fn clock_of(tab: BrowserTab) -> F64 {
+  tab.value(css("progress")).to_float() else panic("the clock isn't a number")
+}
+
 test "the first screen shows a citadel under a night sky, and says what to do" {
   tab = open_tab("/")
   wait(100ms)
@@ -52,7 +56,7 @@ test "the stones that are painted are the round's, and the culprit can be caught
   (tab, dealt) = (open_with(fresh), next_round(fresh))
   tab.click("Begin the watch")
   wait(Duration.from_ms(dealt.violation.judged_until() * 1000 / 120))
-  clock = tab.value(css("progress")).to_float() else panic("the clock isn't a number")
+  clock = clock_of(tab)
   for flight in dealt.flights {
     if position_at(flight, clock).y > 0.0 { expect is_stone_at(tab, position_at(flight, clock)) }
   }
@@ -94,6 +98,16 @@ test "the storm waits while the tab is hidden" {
   tab.show()
   wait(5s)
   expect heading(tab) == "Watch the hail"
+}
+
+test "on a busy machine the storm slows down, so that no frame skips more than 0.05 seconds" {
+  tab = open_with(fresh)
+  tab.click("Begin the watch")
+  tab.set_frame_rate(4)
+  wait(500ms)
+  before = clock_of(tab)
+  wait(2s)
+  expect (clock_of(tab) - before).is_near(8.0 * 6.0, 1e-6)
 }
 
 test "two tabs that answer the same storm count it once" {

@@ -25,6 +25,9 @@ pub fn stone_near(flights: [Flight], clock: F64, point: Vector, reach: F64) -> S
 // The stones from left to right when the storm freezes. They're numbered in this order, from 1, so
 // a number says nothing about which is the cheat.
 pub fn lineup(flights: [Flight]) -> List<StoneIndex> {
+  // Whichever stone is the cheat, there's a number that picks it.
+  claim result.size == 9 and every stone in 0..9 { result.has(StoneIndex(stone)) }
+
   List
     .filled_by(stone_count, i => StoneIndex(i))
     .sorted_by(i => { flights[i][storm_ticks].position.x.ordered_bits() })

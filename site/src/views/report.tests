@@ -87,6 +87,13 @@ test "starting over asks first, and then forgets everything" {
   expect tab.is_visible("Begin the watch") and tab.is_visible("Watch 1, storm 1 of 12")
 }
 
+test "no key starts a storm behind a dialog" {
+  tab = open_with(played(13))
+  tab.click(each("Start over", "Your reading"))
+  tab.press("n")
+  expect tab.is_visible(role(:dialog)) and heading(tab) == "One stone will cheat"
+}
+
 test "a saved record that can't be read gives a fresh start" {
   tab = open_with(played(5))
   tab.store(:local, "record", `{"seed":1,"outcomes":[{"kind":"teleport"}]}`)
