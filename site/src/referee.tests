@@ -1,6 +1,7 @@
 // The figures here are README.md's, so none of them is taken from the referee's constants.
-import ./physics { storm_ticks }
-import ./violation { Start }
+import ./physics { Knock, storm_ticks }
+import ./storm { staged }
+import ./violation { Start, Trick, falsify }
 
 const cheat = Violation { trick: :boost(1.5), start: 300 }
 
@@ -48,4 +49,54 @@ test "a gap counts only if it opens within 0.4 seconds of the start" {
 test "no violation can start in the first or the last of the storm's 6.5 seconds" {
   expect Start.of(119) is none and Start.of(120) is not none
   expect Start.of(660) is not none and Start.of(661) is none
+}
+
+// Whether the staged stone's violation is plain, once `change` has been made to its honest flight
+// and its false one. It steps onto the ice from tick 220.
+fn is_plain_after(trick: Trick, start: Start, change: fn(edit Flight, edit Flight)) -> Bool {
+  (hail, cheating) = (staged(300.0, 100.0), Violation { trick, start })
+  var honest: Flight = copy hail.flights[0]
+  var flight: Flight = falsify(hail.citadel, hail.flights[0], cheating)
+  change(edit honest, edit flight)
+  is_plain(honest, flight, cheating)
+}
+
+const up = Vector { y: -1.0 }
+
+const each_kind: List<(Trick, Start)> = [
+  (:boost(1.4), 220),
+  (:twist(0.2), 220),
+  (:turn(up), 212),
+  (:lift(190.0), 150),
+]
+
+test "another bounce on either path muddles a violation, if it's in the time that's judged" {
+  (trick, start) = each(each_kind)
+  knock = Knock { normal: up, speed: 300.0 }
+  for ticks in [-25, -24, 0, 2, 48, 49] {
+    is_outside = ticks == -25 or ticks == 49
+    expect is_plain_after(trick, start, (_, edit fake) => fake[start + ticks].knock = knock)
+      == is_outside
+    if ticks > 0 {
+      expect is_plain_after(trick, start, (edit real, _) => real[start + ticks].knock = knock)
+        == is_outside
+    }
+  }
+}
+
+test "a bounce that's soft, or on a corner, is too hard to judge" {
+  (trick, start) = each(each_kind[..3])
+  for (speed, is_on_corner, is_fair) in [
+    (140.0, false, true), (139.0, false, false), (500.0, true, false),
+  ] {
+    knock = Knock { normal: up, speed, is_on_corner }
+    expect is_plain_after(trick, start, (edit real, _) => real[221].knock = knock) == is_fair
+  }
+}
+
+test "a rebound can be too high only if it should rise at 30 degrees or more" {
+  (degrees, is_fair) = each((31.0, true), (29.0, false))
+  velocity = Vector { x: 200.0 }.rotated(-degrees.to_radians())
+  expect is_fair
+    == is_plain_after(:boost(1.4), 220, (edit real, _) => real[221].velocity = velocity)
 }
