@@ -29,49 +29,77 @@ Chromium.
 ## The rules, and what's proved
 
 The rules of a round are claims on the type `Round`, in site/src/round.stet. No other file can make
-one, so these are proved of every round that can be played.
+one, so these are proved of every round that can be played. The claims have the figures below
+written out, most of them in promises.stet, and don't take them from the code that they judge. A
+stone is 18 units wide, and a tick is 1/120 of a second.
 
 - **Exactly one stone has exactly one violation.** Eight stones move by one function, `step`, at
   every tick. So does the ninth, except for one tick, or for 0.3 seconds on end if it's a slow fall,
-  and its first such step really differs from the honest one. No two stones ever touch, so none can
-  seem to pass through another.
+  and its first such step really differs from the honest one. No two stones touch at any tick, so
+  none can seem to pass through another.
+- **The violation is what its name says.**
+  - A high rebound leaves a face of the ice in the honest direction, and rises faster.
+  - A wrong angle leaves a face of the ice with the honest velocity, turned.
+  - An early turn bounces in the air, as if off ice that the honest stone hits within 0.4 seconds.
+    It has air on every side, of at least 0.4 of its level's distance. That's two stone widths at
+    level 1, and 4 units at level 10. The spec gives no figure, so this one is our choice.
+  - A slow fall keeps falling, more slowly than the honest stone, and doesn't cut through any ice.
 - **The violation happens in clear view.** From 0.2 seconds before it starts until 0.4 seconds
-  after, the cheat is above the snow, at least 40 units from the top and the sides of the 960 by 720
-  scene, and at least two and a half stone widths from the center of any other stone. It never
-  starts in the storm's first second or its last.
+  after, the cheat's center is above the snow, at least 40 units from the top and the sides of the
+  960 by 720 scene, and at least two and a half stone widths from the center of any other stone. It
+  makes no other bounce in that time. It never starts in the storm's first second or its last, and
+  the cheat is in sight when the storm freezes.
 - **A round is rejected if the false path stays too close to the honest one.** Within those 0.4
   seconds, the cheat gets at least its level's distance from where it should be at that moment, and
   no more than 1.2 times that. The honest path is that of the same stone, moving by `step`.
 - **Violations shrink.** Every one at a higher level is smaller, by that measure, than every one at
   a lower level.
 
-The dealer proposes rounds at random. Clear view, the distance and the room between stones are
-checked on each proposal, and the proof is that no round gets past those checks. The claims share
-two definitions with them, `stay_apart` and `is_in_frame`, which are only tested. So is that the
-dealer always finds a round in the end.
+The dealer proposes rounds at random. Clear view, the kind, the distance and the room around the
+cheat are checked on each proposal, and the proof is that no round gets past those checks. That the
+dealer always finds a round in the end is only tested. So are the definitions that the claims share
+with the code: `step`, the search for the nearest ice, and the arithmetic of vectors, such as
+distance and turning.
 
-It's also proved that the record takes one answer for each storm, that the rule for the next level
-raises it after a catch and lowers it after a miss, as far as the ends allow, and that the kinds
-which are called keenest are just those at the highest level. Finding a kind's latest storm, to
-apply that rule to, is only tested.
+These are proved too, in record.stet, scene.stet, words.stet, picking.stet and app.stet:
+
+- **A kind's level comes from that kind's latest storm,** by the staircase under How to play, and
+  starts at 1. An answer changes no other kind's level. The kinds which are called keenest are just
+  those at the highest level.
+- **A storm is dealt at its ticket's kind and level,** and that level is the one that the record
+  holds for the kind. A second look is at the same storm.
+- **The record and the verdict agree.** An answer is a catch just when it picks the cheat. The
+  record gets that verdict, with the kind and level that were played, and the review has the level
+  that results. The record takes one answer for each storm, and a later one changes nothing.
+- **Every stone has a number** at the freeze, and **describing a violation never panics.**
+- **Only answering a storm, starting over and muting write to the browser's storage,** and the page
+  starts over only after a yes in a dialog.
+
+These proofs stop at values. That the page hands them its saved record and the stone that was
+picked, and then saves and shows what they return, is only tested.
 
 ## What's only tested
 
 - That `step` is good physics: stones follow a parabola, gain no energy and stay out of the ice.
-- That each violation looks like its name. For each kind at each level, a separate onlooker that
-  doesn't use `step` has to find the one cheat, and name it.
-- Everything on the page: which stone a press picks, whether that's a catch, what's painted, the
-  figures in the verdict and the reading, and two tabs answering the same storm.
+- That the rounds look right to a separate onlooker, which uses neither `step` nor the referee. For
+  each kind at each level it has to find the one cheat and name it, and it measures the air around
+  an early turn or a slow fall from the buildings' outlines.
+- That a false bounce is hard enough to judge by eye, and that the honest stones stay in sight.
+- That a watch has three storms of each kind, and that the numbers run from left to right.
+- Everything on the page: which stone a press picks, what's painted, the words and figures in the
+  verdict and the reading, and two tabs answering the same storm.
 - That the page keeps the view clear. The stage is scrolled into the window when a storm starts, on
-  screens from 320 pixels wide, notices are hidden while it falls, and it waits if the tab is hidden.
+  screens from 320 pixels wide, and notices are hidden while it falls. It waits if the tab is hidden,
+  slows down if frames are few, and no key starts it behind a dialog.
 
 Which knocks make a sound is tested, but nobody has listened to them, or played the levels by eye.
 
 ## Where things are
 
 In site/src, the rules have no vars or views. They build on each other in the order citadel,
-physics, storm, violation, referee, round and dealer, and record has the levels. game.stet has the
-state, paint/ draws on the canvases, and views/ has the markup.
+physics, storm, violation, referee, round and dealer. promises says what the claims on a round mean,
+record has the levels, and scene joins a round to the record. game.stet has the state, paint/ draws
+on the canvases, and views/ has the markup.
 
 The page uses Stet's look, icons, dialog, toasts, tooltips, shortcuts and data_table. It leaves out
 extra/zoomable, which lets a person pan and pinch a finished picture. Here the page aims the camera
