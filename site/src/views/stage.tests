@@ -26,6 +26,14 @@ test "the whole stage is in the window when a storm starts, whatever the screen"
   expect not tab.overflows_horizontally(css("html"))
 }
 
+// A new canvas is 300 by 150.
+test "a stage that's 300 pixels wide shows the whole scene, down to the snow" {
+  tab = open_with(fresh, width: 324, height: 640)
+  wait(100ms)
+  expect tab.bounding_box(css("#stage")).width == 300.0
+  expect tab.color_at(css("#scenery"), 3.0, 214.0).r > 120
+}
+
 test "on a phone, a finger catches the stone under it, and the replay is in the window" {
   (tab, dealt) = (open_with(fresh, width: 320, height: 480), next_round(fresh))
   tab.click("Begin the watch")
