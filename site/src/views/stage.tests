@@ -1,4 +1,6 @@
+import random
 import test_tabs { BrowserTab, css, wait }
+import ../dice { roll }
 import ../helpers { heading, next_round, on_canvas, open_with, wait_for_freeze }
 import ../physics { storm_ticks }
 import ../record { Outcome, Record }
@@ -32,6 +34,42 @@ test "a stage that's 300 pixels wide shows the whole scene, down to the snow" {
   wait(100ms)
   expect tab.bounding_box(css("#stage")).width == 300.0
   expect tab.color_at(css("#scenery"), 3.0, 214.0).r > 120
+}
+
+// The snow's edge is where the scene has it, and the hail's canvas has the scenery's shape.
+fn expect_true_picture(tab: BrowserTab) {
+  for (y, is_snow) in [(665.0, false), (683.0, true)] {
+    spot = on_canvas(tab, Vector { x: 15.0, y })
+    expect (tab.color_at(css("#scenery"), spot.x, spot.y).r > 120) == is_snow
+  }
+
+  for side in ["width", "height"] {
+    expect tab.attribute(css("#hail"), side) == tab.attribute(css("#scenery"), side)
+  }
+}
+
+test "the scene fills the stage when the page opens, at each width of a small phone" {
+  set_time_limit(120s)
+  tab = open_with(fresh)
+  for across in 320..=360 {
+    tab.resize(across, 640)
+    tab.reload()
+    wait(100ms)
+    expect_true_picture(tab)
+  }
+}
+
+test "the scene fills the stage on screens of any size and density, and after a move to one" {
+  set_time_limit(120s)
+  tab = open_with(fresh)
+  var rng = random.new(1)
+  for i in 0..16 {
+    (across, down) = (320 + rng.below(1280), 320 + rng.below(900))
+    tab.resize(across, down, pixel_ratio: roll(edit rng, 1.0, 3.0))
+    if i % 2 == 0 { tab.reload() }
+    wait(100ms)
+    expect_true_picture(tab)
+  }
 }
 
 test "on a phone, a finger catches the stone under it, and the replay is in the window" {
