@@ -113,10 +113,9 @@ fn pixels_across(canvas: HTMLCanvasElement) -> Int {
 
 // Wipes the canvas, and returns a pen that draws on it in the scene's units.
 fn clean_pen(canvas: HTMLCanvasElement, look: Look) -> Pen {
-  if canvas.width != look.pixels_wide {
-    canvas.width = look.pixels_wide
-    canvas.height = (F64(look.pixels_wide) * height / width).to_int_clamped(1, 4096)
-  }
+  pixels_high = (F64(look.pixels_wide) * height / width).to_int_clamped(1, 4096)
+  if canvas.width != look.pixels_wide { canvas.width = look.pixels_wide }
+  if canvas.height != pixels_high { canvas.height = pixels_high }
 
   pen = canvas.get_context("2d") else panic("this browser has no 2D canvas")
   (scale, corner) = (F64(look.pixels_wide) / look.shot.span, look.shot.corner)
