@@ -34,6 +34,14 @@ test "a stone under the pointer beats one that has just passed it" {
   expect picked([passing(350.0, 100.0, pace: 5.0), passing(304.0, 100.0)], 300.0, 100.0) == 1
 }
 
+test "a press near a stone's rim picks it, though another has just passed that spot" {
+  expect picked([passing(320.0, 100.0, pace: 5.0), passing(292.0, 100.0)], 300.0, 100.0) == 1
+}
+
+test "a press on a stone that's half out of the cloud picks it, and not its neighbor" {
+  expect picked([passing(130.0, 10.0), passing(100.0, -2.0)], 100.0, 3.0) == 1
+}
+
 test "a stone that's still above the scene can't be picked" {
   expect picked([passing(100.0, -18.0)], 100.0, 0.0) is none
 }
