@@ -8,6 +8,13 @@ const lag_ticks = 18
 
 // The stone that's nearest to the point, if one that's in sight is within reach.
 pub fn stone_near(flights: [Flight], clock: F64, point: Vector, reach: F64) -> StoneIndex? {
+  require flights.size <= stone_count
+
+  // A press that lands on a stone, which is 18 wide, never picks one that it didn't land on.
+  claim if any flight in flights { position_at(flight, clock).distance_to(point) <= 9.0 } {
+    result is some(stone) and position_at(flights[stone], clock).distance_to(point) <= 9.0
+  }
+
   oldest = if clock < F64(storm_ticks) { lag_ticks } else { 0 }
   var nearest: StoneIndex? = none, least = reach
   for i, flight in flights {

@@ -1,3 +1,4 @@
+import ./dealer
 import ./physics { Stone }
 
 // A stone that moves to the right by `pace` each tick, and is at (x, y) at tick 100.
@@ -40,6 +41,21 @@ test "a press near a stone's rim picks it, though another has just passed that s
 
 test "a press on a stone that's half out of the cloud picks it, and not its neighbor" {
   expect picked([passing(130.0, 10.0), passing(100.0, -2.0)], 100.0, 3.0) == 1
+}
+
+// In this round, several stones follow close behind one another.
+test "all through a storm, a press anywhere on a stone picks it" {
+  flights = dealer.deal(108545, :wrong_angle, 7).flights
+  for tick in 0..=storm_ticks {
+    for i, flight in flights {
+      for degrees in 0..360 by 45 {
+        point = flight[tick].position + Vector { x: 8.9 }.rotated(F64(degrees).to_radians())
+        if point.y >= 0.0 {
+          expect stone_near(flights, F64(tick), point, 55.0) == StoneIndex(i)
+        }
+      }
+    }
+  }
 }
 
 test "a stone that's still above the scene can't be picked" {
