@@ -1,12 +1,12 @@
 // Which stone the player means.
-import ./physics { Flight, position_at, storm_ticks }
+import ./physics { Flight, position_at, radius, storm_ticks }
 import ./storm { StoneIndex, stone_count }
 import ./vector { Vector }
 
 // A hand lags behind the eye, so a moving stone can be caught by its trail for 0.15 seconds.
 const lag_ticks = 18
 
-// The stone that's nearest to the point, if one that's in sight is within reach.
+// The stone that's under the point, or else the nearest that's in sight and within reach.
 pub fn stone_near(flights: [Flight], clock: F64, point: Vector, reach: F64) -> StoneIndex? {
   require flights.size <= stone_count
 
@@ -15,12 +15,15 @@ pub fn stone_near(flights: [Flight], clock: F64, point: Vector, reach: F64) -> S
     result is some(stone) and position_at(flights[stone], clock).distance_to(point) <= 9.0
   }
 
+  under = flights.find_where(flight => position_at(flight, clock).distance_to(point) <= radius)
+  if under is some(stone) { return StoneIndex(stone) }
+
   oldest = if clock < F64(storm_ticks) { lag_ticks } else { 0 }
   var nearest: StoneIndex? = none, least = reach
   for i, flight in flights {
     if position_at(flight, clock).y < 0.0 { continue }
     for age in 0..=oldest {
-      // Adding the age lets a stone that's under the pointer beat one that has just gone by.
+      // Adding the age makes a trail count for less as it fades.
       distance = position_at(flight, clock - F64(age)).distance_to(point) + F64(age)
       if distance < least { (nearest, least) = (StoneIndex.of(i), distance) }
     }
