@@ -1,7 +1,7 @@
 import random
 import test_tabs { BrowserTab, css, wait }
 import ../dice { roll }
-import ../helpers { heading, next_round, on_canvas, open_with, wait_for_freeze }
+import ../helpers { heading, next_round, on_canvas, open_with, press_at, saved_in, wait_for_freeze }
 import ../physics { storm_ticks }
 import ../record { Outcome, Record }
 
@@ -112,6 +112,30 @@ test "a frozen storm is painted again at a new size, with each number on its sto
     color = tab.color_at(css("#hail"), rim.x, rim.y)
     expect color.r > 230 and (color.b < 160) == (i == 4)
   }
+}
+
+// Where the stones of the storm that's due will be when it freezes.
+fn frozen_places(tab: BrowserTab) -> List<Vector> {
+  next_round(saved_in(tab)).flights.map(flight => flight[storm_ticks].position)
+}
+
+fn gold_places(tab: BrowserTab) -> List<Vector> {
+  frozen_places(tab).filter(place => {
+    rim = on_canvas(tab, place + Vector { x: 10.5 })
+    tab.color_at(css("#hail"), rim.x, rim.y).b < 160
+  })
+}
+
+test "a stone that was clicked leaves no stone of the next storm gold" {
+  tab = open_with(fresh)
+  tab.click("Begin the watch")
+  wait_for_freeze()
+
+  // This one is in the snow, far from every stone of the next storm.
+  press_at(tab, frozen_places(tab)[4])
+  tab.press("n")
+  wait_for_freeze()
+  expect gold_places(tab).is_empty()
 }
 
 // How many pixels wide a stone's digit is, a little below its middle.
