@@ -138,6 +138,35 @@ test "a stone that was clicked leaves no stone of the next storm gold" {
   expect gold_places(tab).is_empty()
 }
 
+type Phase = before_storm | falling | frozen
+
+test "the gold stone is the one that a press picks, whenever the pointer got there" {
+  set_time_limit(120s)
+  tab = open_with(fresh)
+  var rng = random.new(2)
+  for phase in Phase.all.reversed() + Phase.all {
+    (dealt, stone) = (next_round(saved_in(tab)), rng.below(9))
+    place = dealt.flights[stone][storm_ticks].position
+    pointer = on_canvas(tab, place)
+    if phase == :before_storm { tab.point_at(css("#hail"), pointer.x, pointer.y) }
+    tab.press("n")
+    if phase == :falling { tab.point_at(css("#hail"), pointer.x, pointer.y) }
+    wait_for_freeze()
+    if phase == :frozen {
+      tab.hover(css("h1"))
+      wait(100ms)
+      expect gold_places(tab).is_empty()
+      tab.point_at(css("#hail"), pointer.x, pointer.y)
+      wait(100ms)
+    }
+
+    expect gold_places(tab) == [place]
+    tab.pointer_down()
+    tab.pointer_up()
+    expect heading(tab) == if stone == dealt.culprit { "Caught it" } else { "It got away" }
+  }
+}
+
 // How many pixels wide a stone's digit is, a little below its middle.
 fn digit_width(tab: BrowserTab, center: Vector) -> Int {
   middle = on_canvas(tab, center)
