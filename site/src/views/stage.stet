@@ -19,7 +19,11 @@ const least_reach_pixels = 32.0
 
 const melt_ticks = 60.0
 
-var pointed_at: StoneIndex? = none
+// Where a pointer is and how far it reaches, in the scene's units.
+data Aim { point: Vector, reach: F64 }
+
+var hover: Aim? = none
+live pointed_at = if game.is_frozen and @hover is some(aim) { aim.stone() } else { none }
 
 // Everything that a picture depends on. It's painted again only when this changes.
 data Look {
@@ -39,23 +43,24 @@ pub view Stage() {
       aria-label="Hail falls on an ice citadel"
       on.mount={await keep_hail_painted(element)}
       on.pointerdown={
-        if event.button == 0 and stone_under(event) is some(stone) { game.accuse(stone) }
+        if event.button == 0 and aim_of(event).stone() is some(stone) { game.accuse(stone) }
       }
-      on.pointermove={@pointed_at = if game.is_frozen { stone_under(event) } else { none }}
-      on.pointerleave={@pointed_at = none}
+      on.pointermove={@hover = aim_of(event)}
+      on.pointerleave={@hover = none}
     ></canvas>
   </div>
 }
 
-fn stone_under(event: PointerEvent) -> StoneIndex? {
+fn aim_of(event: PointerEvent) -> Aim {
   pixel = width / event.width
-  point = Vector { x: event.x, y: event.y } * pixel
-  picking.stone_near(
-    game.stage.flights(),
-    game.clock,
-    point,
-    max(reach, least_reach_pixels * pixel),
-  )
+  Aim {
+    point: Vector { x: event.x, y: event.y } * pixel,
+    reach: max(reach, least_reach_pixels * pixel),
+  }
+}
+
+fn Aim.stone(self) -> StoneIndex? {
+  picking.stone_near(game.stage.flights(), game.clock, @point, @reach)
 }
 
 fn keep_scenery_painted(canvas: HTMLCanvasElement) {
