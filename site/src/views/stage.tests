@@ -1,5 +1,5 @@
 import random
-import test_tabs { BrowserTab, css, wait }
+import test_tabs { BrowserTab, css, role, wait }
 import ../dice { roll }
 import ../helpers { heading, next_round, on_canvas, open_with, press_at, saved_in, wait_for_freeze }
 import ../physics { storm_ticks }
@@ -93,6 +93,20 @@ test "a notice that's still showing is hidden once a storm starts" {
   expect tab.is_visible("Your reading is on the clipboard.")
   tab.click("Keep watching")
   expect not tab.is_visible("Your reading is on the clipboard.")
+}
+
+test "the notice of a failed save doesn't cover the numbers in the next storm" {
+  tab = open_with(fresh, width: 568, height: 320)
+  tab.set_storage_full(true)
+  tab.press("n")
+  wait_for_freeze()
+  tab.click("Stone 5")
+  expect tab.is_visible(role(:alert))
+  tab.press("n")
+  wait_for_freeze()
+  expect not tab.is_visible(role(:alert))
+  tab.click("Stone 5")
+  expect tab.is_visible(role(:alert))
 }
 
 test "a frozen storm is painted again at a new size, with each number on its stone" {
