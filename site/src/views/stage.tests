@@ -109,6 +109,24 @@ test "the notice of a failed save doesn't cover the numbers in the next storm" {
   expect tab.is_visible(role(:alert))
 }
 
+test "nothing new appears during a storm, whatever the player or the storage does" {
+  set_time_limit(120s)
+  tab = open_with(fresh)
+  tab.set_storage_full(each(false, true))
+  tab.press("n")
+  shown = tab.screen()
+  always(
+    () => tab.screen().replace("sound on", "sound off") == shown,
+    () => {
+      for key in ["m", "n", "r", "z", "1", "escape", "tab"] { tab.press(key) }
+      tab.hover(css("header button"))
+      wait(2s)
+      tab.click(css("header button"))
+      wait(1s)
+    },
+  )
+}
+
 test "a frozen storm is painted again at a new size, with each number on its stone" {
   (tab, dealt) = (open_with(fresh), next_round(fresh))
   tab.click("Begin the watch")
