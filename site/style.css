@@ -66,8 +66,8 @@ aside { display: grid; gap: 1rem }
 .stage canvas { position: absolute; inset: 0; width: 100%; height: 100% }
 .stage.hunting { cursor: crosshair; touch-action: none }
 
-/* Nothing may lie over the stage while a stone could be cheating. */
-.game:has(.hunting) :is(.toasts, .floating-panel) { visibility: hidden }
+/* Nothing may lie over the stage, or the numbers under it, until the storm has been answered. */
+body:has(.hunting) :is(.toasts, .floating-panel, #notices) { visibility: hidden }
 
 .controls { display: flex; align-items: center; justify-content: center; gap: 0.6rem; height: 4rem }
 .controls p { margin: 0; text-align: center }
