@@ -72,6 +72,12 @@ test "the scene fills the stage on screens of any size and density, and after a 
   }
 }
 
+test "the replay has its slider in a small window that's wider than it's tall" {
+  tab = open_with(fresh, width: 620, height: 500)
+  tab.click("Show an example: Falls too slowly")
+  expect tab.bounding_box("Moment in the replay").width >= 40.0
+}
+
 test "on a phone, a finger catches the stone under it, and the replay is in the window" {
   (tab, dealt) = (open_with(fresh, width: 320, height: 480), next_round(fresh))
   tab.click("Begin the watch")
