@@ -78,6 +78,24 @@ test "the replay has its slider in a small window that's wider than it's tall" {
   expect tab.bounding_box("Moment in the replay").width >= 40.0
 }
 
+test "the replay's controls have room under the stage, whatever the window's shape" {
+  set_time_limit(120s)
+  tab = open_with(fresh)
+  tab.click("Show an example: Falls too slowly")
+
+  // The layout changes at whole numbers of rems, and is tightest just past one.
+  for down in [321, 481, 801] {
+    for across in 321..=881 by 16 {
+      tab.resize(across, down)
+      stage = tab.bounding_box(css("#stage"))
+      for box in tab.bounding_boxes(css(".controls button, .controls input")) {
+        expect box.width >= 40.0
+        expect stage.x - 0.5 <= box.x and box.x + box.width <= stage.x + stage.width + 0.5
+      }
+    }
+  }
+}
+
 test "on a phone, a finger catches the stone under it, and the replay is in the window" {
   (tab, dealt) = (open_with(fresh, width: 320, height: 480), next_round(fresh))
   tab.click("Begin the watch")
