@@ -76,6 +76,10 @@ body:has(.hunting) :is(.toasts, .floating-panel, #notices) { visibility: hidden 
 .controls .play { width: 6.25rem }
 .controls .zoom { width: 7.5rem; white-space: nowrap }
 
+/* A wide window has a narrow stage if it's short. */
+.controls { container-type: inline-size }
+@container (width < 26rem) { .controls .wide-only { display: none } }
+
 .lineup { display: grid; grid-template-columns: repeat(9, minmax(0, 2.75rem)); gap: min(0.6rem, 1vw) }
 .lineup button { min-width: 0; height: 2.75rem; padding: 0; font-size: 1.05rem; font-weight: 700 }
 
@@ -140,7 +144,10 @@ body:has(.hunting) :is(.toasts, .floating-panel, #notices) { visibility: hidden 
 .caught { color: var(--honest) }
 .missed { color: var(--false) }
 
-@media (max-width: 52rem) and (orientation: portrait), (max-width: 38rem) {
+/* The side panel goes under the stage wherever it would squeeze it below its least width. */
+@media (max-width: 52rem) and (orientation: portrait),
+  (max-width: 45.25rem) and (height > 30rem),
+  (max-width: 39.75rem) {
   .game { max-width: calc(var(--stage-width) + 1.5rem); padding: 0 0.75rem 1.5rem }
   .game > header { flex-wrap: wrap; gap: 0 0.5rem; padding-block: 0.5rem }
   .game > header h1 { font-size: 1.3rem }

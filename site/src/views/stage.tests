@@ -17,7 +17,7 @@ fn expect_in_window(tab: BrowserTab, target: Str, across: Int, down: Int) {
 
 test "the whole stage is in the window when a storm starts, whatever the screen" {
   set_time_limit(120s)
-  (across, down) = each((1366, 650), (820, 1180), (390, 660), (320, 480), (844, 340))
+  (across, down) = each((1366, 650), (820, 1180), (390, 660), (320, 480), (844, 340), (700, 500))
   tab = open_with(fresh, width: across, height: down)
   tab.click("Show an example: Falls too slowly")
   wait(100ms)
