@@ -52,10 +52,9 @@ pub spec fn strays_by(distance: F64, honest: Flight, flight: Flight, start: Int)
     }
 }
 
-// When the storm freezes, the whole of the stone is below the top of the scene and between its
-// sides.
-pub spec fn ends_in_sight(flight: Flight) -> Bool {
-  9.0 <= flight[780].position.x <= 951.0 and flight[780].position.y >= 9.0
+// The whole of the stone stays between the sides of the scene, and is below its top at the freeze.
+pub spec fn stays_in_sight(flight: Flight) -> Bool {
+  flight[780].position.y >= 9.0 and every stone in flight { 9.0 <= stone.position.x <= 951.0 }
 }
 
 // There's at least this much air between the stone's rim and any ice.

@@ -32,13 +32,14 @@ pub type Round {
   // The honest path is the same stone's, had it kept to the laws.
   claim is_honest(@citadel, @honest)
   claim every tick in 0..=@violation.start { identical(@flights[@culprit][tick], @honest[tick]) }
-  // The violation happens in clear view, and the cheat is still there to be picked at the end.
+  // The violation happens in clear view.
   claim promises.is_in_view(@flights[@culprit], @violation.start)
   claim promises.is_in_view(@honest, @violation.start)
   claim every i, other in @flights {
     i == @culprit or promises.is_clear_of(other, @flights[@culprit], @violation.start)
   }
-  claim promises.ends_in_sight(@flights[@culprit])
+  // Each stone can be followed, and is still there to be picked at the end.
+  claim every flight in @flights { promises.stays_in_sight(flight) }
   // The violation is the kind that the player is told it is.
   claim promises.is_true_to_its_name(@violation, @honest, @flights[@culprit])
   claim promises.has_no_other_bounce(@flights[@culprit], @violation.start)

@@ -3,6 +3,7 @@ import random { Rng }
 import ./citadel { Citadel, width }
 import ./dice { roll }
 import ./physics { Flight, Stone, fly, is_honest, radius, storm_ticks }
+import ./promises { stays_in_sight }
 import ./vector { Vector }
 
 pub const stone_count = 9
@@ -24,6 +25,7 @@ pub type Storm { pub readonly citadel: Citadel, pub readonly flights: List<Fligh
   claim @flights.size == stone_count
   claim every flight in @flights { is_honest(@citadel, flight) }
   claim all_stay_apart(@flights)
+  claim every flight in @flights { stays_in_sight(flight) }
 
 pub spec fn all_stay_apart(flights: [Flight]) -> Bool {
   every later, flight in flights {
@@ -75,12 +77,12 @@ pub fn around(
   edit rng: Rng,
   is_welcome: fn(Flight) -> Bool,
 ) -> Storm? {
-  proved require is_honest(fortress, planted)
+  proved require is_honest(fortress, planted) and stays_in_sight(planted)
 
   var flights = List<Flight>()
   for turn in 0..stone_count {
     // The stones so far already make a storm, apart from their number.
-    invariant every flight in flights { is_honest(fortress, flight) }
+    invariant every flight in flights { is_honest(fortress, flight) and stays_in_sight(flight) }
     invariant all_stay_apart(flights)  // Each was checked against those before it.
 
     flight = if turn == planted_turn {
@@ -104,7 +106,7 @@ fn fits_among(others: [Flight], flight: Flight) -> Bool {
 
 // Throws stones until one is watchable and suits the caller, or it seems that none will.
 pub fn throw(fortress: Citadel, turn: Int, edit rng: Rng, suits: fn(Flight) -> Bool) -> Flight? {
-  claim if result is some(flight) { is_honest(fortress, flight) }
+  claim if result is some(flight) { is_honest(fortress, flight) and stays_in_sight(flight) }
 
   for _ in 0..throws_a_stone {
     flight = fly(fortress, thrown(turn, edit rng))
