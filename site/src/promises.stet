@@ -105,3 +105,11 @@ spec fn hits_ice_facing(stone: Stone, normal: Vector) -> Bool {
 pub spec fn has_no_other_bounce(flight: Flight, start: Int) -> Bool {
   every tick in start - 24..=start + 48 { tick == start + 1 or flight[tick].knock is none }
 }
+
+// In the 0.4 seconds from the start, the stone bounces just once, and hard enough to judge by eye.
+pub spec fn has_one_clear_bounce(flight: Flight, start: Int) -> Bool {
+  judged = flight[start + 1..start + 49]
+  judged.count(stone => not stone.is_flying()) == 1 and any stone in judged {
+    stone.knock is some(knock) and knock.speed >= 140.0 and not knock.is_on_corner
+  }
+}

@@ -44,6 +44,11 @@ pub type Round {
   claim promises.is_true_to_its_name(@violation, @honest, @flights[@culprit])
   claim promises.has_no_other_bounce(@flights[@culprit], @violation.start)
   claim @violation.kind() == :early_turn or promises.has_no_other_bounce(@honest, @violation.start)
+  // A false bounce can be judged by eye, against the one bounce that the stone should have made.
+  claim if @violation.kind() != :slow_fall {
+    promises.has_one_clear_bounce(@flights[@culprit], @violation.start)
+      and promises.has_one_clear_bounce(@honest, @violation.start)
+  }
   // An early turn is made in clear air, where no ice could seem to have caused it.
   claim if @violation.kind() == :early_turn {
     promises.has_air(@citadel, @flights[@culprit][@violation.start + 1], 0.4 * least_gap(@level))
