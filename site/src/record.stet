@@ -28,11 +28,17 @@ pub fn Record.next_ticket(self) -> Ticket {
   claim result.seed == @seed and result.number == @outcomes.size
   claim result.level == level_held(@outcomes, result.kind)
 
+  // A watch goes through one list of kinds, in order.
+  claim result.kind == kinds_in_watch(@seed, result.number / 12)[result.number % 12]
+
   kind = kinds_in_watch(@seed, @outcomes.size / storms_a_watch)[@outcomes.size % storms_a_watch]
   Ticket { seed: @seed, number: @outcomes.size, kind, level: level_held(@outcomes, kind) }
 }
 
 fn kinds_in_watch(seed: u32, watch: Int) -> List<Kind> {
+  // No kind gets more chances to climb than another.
+  claim result.size == 12 and every kind: Kind { result.count(it => it == kind) == 3 }
+
   var kinds = List.filled_by(storms_a_watch, i => Kind.all[i / storms_a_kind])
   var rng = random.stream(seed, 2 * watch + 1)
   rng.shuffle(edit kinds)
