@@ -33,10 +33,13 @@ pub fn stone_near(flights: [Flight], clock: F64, point: Vector, reach: F64) -> S
 }
 
 // The stones from left to right when the storm freezes. They're numbered in this order, from 1, so
-// a number says nothing about which is the cheat.
+// a number says no more about which is the cheat than the stone's place does.
 pub fn lineup(flights: [Flight]) -> List<StoneIndex> {
   // Whichever stone is the cheat, there's a number that picks it.
   claim result.size == 9 and every stone in 0..9 { result.has(StoneIndex(stone)) }
+  claim every at in 1..9 {
+    not (flights[result[at]][780].position.x < flights[result[at - 1]][780].position.x)
+  }
 
   List
     .filled_by(stone_count, i => StoneIndex(i))
