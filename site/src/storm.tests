@@ -39,6 +39,23 @@ test "no stone gets inside the ice or gains energy, and all end in view" (seed: 
   }
 }
 
+// Round's claims take a knock's word for whether it was on a face of the ice.
+test "a knock says that it's on a corner just when it touched one" (seed: u32) {
+  set_time_limit(120s)
+  storm = generated(seed)
+  corners = storm.citadel.buildings.flat_map(building => building.outline())
+  for flight in storm.flights {
+    for stone in flight {
+      knock = stone.knock else continue
+
+      // A stone that's wedged in a gutter stays where it was, and has no point of contact.
+      if knock.speed == 0.0 { continue }
+      contact = stone.position - knock.normal * 9.0
+      expect knock.is_on_corner == corners.any(corner => corner.distance_to(contact) < 1e-9)
+    }
+  }
+}
+
 fn resting_at(x: F64) -> Flight {
   List.filled(storm_ticks + 1, Stone { position: Vector { x, y: 100.0 }, velocity: Vector {} })
 }
