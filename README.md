@@ -12,6 +12,24 @@ Chromium.
     stet prove
     stet release        # writes the site to site/dist
 
+## Open questions for the owner
+
+1. **Is "too close" about moments or about lines?** The cheat is compared with where it should be
+   at the same moment. So a slow fall mostly lags along the honest line: at level 1 it's 99 units
+   behind, but typically under 6 to the side, and the replay's two paths overlap. Asking for room
+   between the lines would reject most of today's slow falls.
+2. **Should leaving a storm cost anything?** A reload gives any number of looks at the same storm,
+   and the answer counts in full. It could deal a new storm, or count a miss.
+3. **Should a storm wait while the stage is scrolled away?** It waits only for a hidden tab. In a
+   small window, Space or a swipe can take the violation out of view.
+4. **Should the cheat be equally likely in each place?** It wears 5 in about 8% of rounds, and 2 or
+   8 in about 13% each. Evening that out would mean rejecting more rounds.
+5. **May a stone sink into a gutter?** `step` frees it from one face at a time, so its rim can be
+   about 4 units inside the other, and rest 3 deep. That's the same for every stone. Freeing it from
+   both would change most rounds.
+6. **Should a player be told that their record can't be read?** They get a fresh start without a
+   word, and the old text is kept in the browser under "record.unread".
+
 ## How to play
 
 - Click a stone as soon as it feels wrong, or wait for the storm to freeze, and then click it or
@@ -44,11 +62,13 @@ stone is 18 units wide, and a tick is 1/120 of a second.
     It has air on every side, of at least 0.4 of its level's distance. That's two stone widths at
     level 1, and 4 units at level 10. The spec gives no figure, so this one is our choice.
   - A slow fall keeps falling, more slowly than the honest stone, and doesn't cut through any ice.
+  - In the first three, the cheat and the honest stone each bounce just once in those 0.4 seconds,
+    at 140 units a second or more into the face, and not on a corner.
 - **The violation happens in clear view.** From 0.2 seconds before it starts until 0.4 seconds
   after, the cheat's center is above the snow, at least 40 units from the top and the sides of the
   960 by 720 scene, and at least two and a half stone widths from the center of any other stone. It
-  makes no other bounce in that time. It never starts in the storm's first second or its last, and
-  the cheat is in sight when the storm freezes.
+  makes no other bounce in that time. It never starts in the storm's first second or its last. No
+  stone crosses a side of the scene, and each is below its top when the storm freezes.
 - **A round is rejected if the false path stays too close to the honest one.** Within those 0.4
   seconds, the cheat gets at least its level's distance from where it should be at that moment, and
   no more than 1.2 times that. The honest path is that of the same stone, moving by `step`.
@@ -71,7 +91,10 @@ These are proved too, in record.stet, scene.stet, words.stet, picking.stet and a
 - **The record and the verdict agree.** An answer is a catch just when it picks the cheat. The
   record gets that verdict, with the kind and level that were played, and the review has the level
   that results. The record takes one answer for each storm, and a later one changes nothing.
-- **Every stone has a number** at the freeze, and **describing a violation never panics.**
+- **A watch has three storms of each kind.**
+- **Every stone has a number** at the freeze, and the numbers run from left to right.
+- **A press that lands on a stone picks a stone that it landed on,** whatever trails cross it.
+- **Describing a violation never panics.**
 - **Only answering a storm, starting over and muting write to the browser's storage,** and the page
   starts over only after a yes in a dialog.
 
@@ -80,17 +103,18 @@ picked, and then saves and shows what they return, is only tested.
 
 ## What's only tested
 
-- That `step` is good physics: stones follow a parabola, gain no energy and stay out of the ice.
+- That `step` is good physics: stones follow a parabola, gain no energy, keep their centers out of
+  the ice, and know a corner from a face.
 - That the rounds look right to a separate onlooker, which uses neither `step` nor the referee. For
   each kind at each level it has to find the one cheat and name it, and it measures the air around
   an early turn or a slow fall from the buildings' outlines.
-- That a false bounce is hard enough to judge by eye, and that the honest stones stay in sight.
-- That a watch has three storms of each kind, and that the numbers run from left to right.
-- Everything on the page: which stone a press picks, what's painted, the words and figures in the
-  verdict and the reading, and two tabs answering the same storm.
+- Which stone a press picks if it lands on none. That's the nearest within reach, and a moving
+  stone's trail counts for 0.15 seconds.
+- Everything on the page: where in the scene a press lands, what's painted on screens of each size,
+  the words and figures in the verdict and the reading, and two tabs answering the same storm.
 - That the page keeps the view clear. The stage is scrolled into the window when a storm starts, on
-  screens from 320 pixels wide, and notices are hidden while it falls. It waits if the tab is hidden,
-  slows down if frames are few, and no key starts it behind a dialog.
+  screens from 320 pixels wide, and notices are hidden until it's answered. It waits if the tab is
+  hidden, slows down if frames are few, and no key starts it behind a dialog.
 
 Which knocks make a sound is tested, but nobody has listened to them, or played the levels by eye.
 
