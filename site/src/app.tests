@@ -1,6 +1,6 @@
 import test_tabs { BrowserTab, css, open_tab, wait }
 import ./helpers {
-  culprit_number, heading, innocent_number, next_round, on_canvas, open_with, press_at, saved_in,
+  clock_of, culprit_number, heading, innocent_number, next_round, on_canvas, open_with, press_at, saved_in,
   wait_for_freeze,
 }
 import ./physics { position_at, storm_ticks }
@@ -15,10 +15,6 @@ fn is_stone_at(tab: BrowserTab, point: Vector) -> Bool {
   pixel = on_canvas(tab, point)
   color = tab.color_at(css("#hail"), pixel.x, pixel.y)
   color.a == 255 and color.b > 240
-}
-
-fn clock_of(tab: BrowserTab) -> F64 {
-  tab.value(css("progress")).to_float() else panic("the clock isn't a number")
 }
 
 test "the first screen shows a citadel under a night sky, and says what to do" {

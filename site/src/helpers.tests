@@ -27,6 +27,11 @@ pub fn next_round(saved: Record) -> Round {
 
 pub fn wait_for_freeze() { wait(6700ms) }
 
+// How many ticks of a storm that's still falling have passed.
+pub fn clock_of(tab: BrowserTab) -> F64 {
+  tab.value(css("progress")).to_float() else panic("the clock isn't a number")
+}
+
 // The number that the culprit should wear, which is one more than the stones to its left.
 pub fn culprit_number(dealt: Round) -> Int {
   x = dealt.false_flight()[storm_ticks].position.x
