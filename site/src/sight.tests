@@ -1,3 +1,5 @@
+import json
+import random
 import test_tabs { BrowserTab, css, wait }
 import ./helpers { clock_of, heading, open_with, wait_for_freeze }
 import ./record { Record }
@@ -25,6 +27,67 @@ test "a storm that's scrolled away waits, and goes on from there once the stage 
   turn_wheel(tab, -2000.0)
   wait(1s)
   expect stopped_at + 100.0 < clock_of(tab) < stopped_at + 140.0
+  wait_for_freeze()
+  expect heading(tab) == "Which one cheated?"
+}
+
+// All of the stage is in the window, or else the window is too short and has nothing but the stage.
+fn is_stage_shown(tab: BrowserTab, down: Int) -> Bool {
+  box = tab.bounding_box(css("#stage"))
+  (above, below) = (box.y, F64(down) - box.y - box.height)
+  (above > -1.0 and below > -1.0) or (above < 1.0 and below < 1.0)
+}
+
+fn is_storm_moving(tab: BrowserTab) -> Bool {
+  before = clock_of(tab)
+  wait(100ms)
+  clock_of(tab) > before
+}
+
+test "a storm moves just while the stage is shown, however the page or the window has moved" {
+  set_time_limit(120s)
+  var rng = random.new(each(0..4))
+  var down = 660, verdicts = Set<Bool>()
+  tab = open_with(fresh, width: 390, height: down)
+  tab.press("n")
+  for _ in 0..24 {
+    match rng.below(4) {
+      0 => tab.press(["space", "down", "up", "home", "end", "tab"][rng.below(6)])
+      1 => turn_wheel(tab, F64(rng.below(300) - 200))
+      2 => turn_wheel(tab, tab.bounding_box(css("#stage")).y + F64(rng.below(9) - 4))
+      else => {
+        down = 150 + rng.below(500)
+        tab.resize(320 + rng.below(900), down)
+      }
+    }
+
+    wait(100ms)
+    expect is_storm_moving(tab) == is_stage_shown(tab, down)
+    _ = verdicts.add(is_stage_shown(tab, down))
+  }
+
+  expect verdicts.size == 2
+}
+
+test "a storm begins with the stage shown, in a short window that's scrolled to either end" {
+  set_time_limit(120s)
+  tab = open_with(fresh)
+  for down in [150, 200, 216, 240, 279, 300] {
+    for key in ["home", "end"] {
+      tab.store(:local, "record", json.encode(fresh))
+      tab.resize(600, down)
+      tab.reload()
+      tab.press(key)
+      tab.press("n")
+      wait(100ms)
+      expect is_stage_shown(tab, down) and is_storm_moving(tab)
+    }
+  }
+}
+
+test "in a window that's too small for the stage, a storm that's left alone freezes" {
+  tab = open_with(fresh, width: 600, height: 200)
+  tab.click("Begin the watch")
   wait_for_freeze()
   expect heading(tab) == "Which one cheated?"
 }
