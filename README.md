@@ -20,20 +20,20 @@ Chromium.
    between the lines would reject most of today's slow falls.
 2. **Should leaving a storm cost anything?** A reload gives any number of looks at the same storm,
    and the answer counts in full. It could deal a new storm, or count a miss.
-3. **Should a storm wait while the stage is scrolled away?** It waits only for a hidden tab. In a
-   small window, Space or a swipe can take the violation out of view.
-4. **Should the cheat be equally likely in each place?** It wears 5 in about 8% of rounds, and 2 or
+3. **Should the cheat be equally likely in each place?** It wears 5 in about 8% of rounds, and 2 or
    8 in about 13% each. Evening that out would mean rejecting more rounds.
-5. **May a stone sink into a gutter?** `step` frees it from one face at a time, so its rim can be
+4. **May a stone sink into a gutter?** `step` frees it from one face at a time, so its rim can be
    about 4 units inside the other, and rest 3 deep. That's the same for every stone. Freeing it from
    both would change most rounds.
-6. **Should a player be told that their record can't be read?** They get a fresh start without a
+5. **Should a player be told that their record can't be read?** They get a fresh start without a
    word, and the old text is kept in the browser under "record.unread".
 
 ## How to play
 
 - Click a stone as soon as it feels wrong, or wait for the storm to freeze, and then click it or
   press its number. You can watch a storm once more before you answer.
+- A storm waits while any of the stage is scrolled out of the window, and a button takes you back
+  to it. If the window is too small for the stage, the storm plays while the stage fills it.
 - Each kind of cheat has its own level, from 1 to 10. A cheat strays by at least five stone widths
   at level 1, and by a little over half of one at level 10. A catch climbs two levels until you
   first miss that kind, and one after that. A miss drops one.
@@ -114,7 +114,8 @@ picked, and then saves and shows what they return, is only tested.
   the words and figures in the verdict and the reading, and two tabs answering the same storm.
 - That the page keeps the view clear. The stage is scrolled into the window when a storm starts, on
   screens from 320 pixels wide, and notices are hidden until it's answered. It waits if the tab is
-  hidden, slows down if frames are few, and no key starts it behind a dialog.
+  hidden or the stage is scrolled away, slows down if frames are few, and no key starts it behind a
+  dialog.
 
 Which knocks make a sound is tested, but nobody has listened to them, or played the levels by eye.
 

@@ -60,14 +60,19 @@ aside { display: grid; gap: 1rem }
   border-radius: 14px;
   background: var(--night);
   box-shadow: 0 0 0 1px var(--line);
-  scroll-margin-bottom: 4rem;
+
+  /* The strip under it is scrolled into view too, as far as there's room beside the least stage. */
+  scroll-margin-bottom: clamp(0rem, 100dvh - 13.5rem, 4rem);
 }
 
 .stage canvas { position: absolute; inset: 0; width: 100%; height: 100% }
 .stage.hunting { cursor: crosshair; touch-action: none }
 
-/* Nothing may lie over the stage, or the numbers under it, until the storm has been answered. */
+/* No notice may lie over the stage, or the numbers under it, until the storm has been answered. */
 body:has(.hunting) :is(.toasts, .floating-panel, #notices) { visibility: hidden }
+
+.waiting { position: fixed; z-index: 1; bottom: 0.75rem; left: 50%; translate: -50% }
+.waiting button { height: 2.75rem; white-space: nowrap; box-shadow: 0 0 1.5rem 0.5rem var(--night) }
 
 .controls { display: flex; align-items: center; justify-content: center; gap: 0.6rem; height: 4rem }
 .controls p { margin: 0; text-align: center }

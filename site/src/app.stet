@@ -45,6 +45,13 @@ view Page() {
         <KeyHints/>
       </aside>
     </main>
+    <div class="waiting" role="status">
+      if game.is_waiting {
+        <button class="primary" on.click={game.scroll_to_stage()}>
+          "The storm is waiting. Go back to it"
+        </button>
+      }
+    </div>
     if game.is_report_open and game.can_open_report { <Report/> }
     <dialog.ConfirmDialog/>
     <toasts.ToastList/>

@@ -1,7 +1,7 @@
 import test_tabs { BrowserTab, css, open_tab, wait }
 import ./helpers {
-  clock_of, culprit_number, heading, innocent_number, next_round, on_canvas, open_with, press_at, saved_in,
-  wait_for_freeze,
+  clock_of, culprit_number, heading, innocent_number, next_round, on_canvas, open_with, press_at,
+  saved_in, wait_for_freeze,
 }
 import ./physics { position_at, storm_ticks }
 import ./record { Outcome, Record }

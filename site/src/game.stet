@@ -8,6 +8,7 @@ import ./picking
 import ./record { Record, storms_a_watch }
 import ./replay
 import ./scene { Hunt, Review, Scene }
+import ./sight
 import ./sound
 import ./storm { StoneIndex }
 import ./violation { Kind }
@@ -44,6 +45,10 @@ pub live is_hunting = @stage is :hunt(_)
 pub live is_frozen = @is_hunting and @clock >= freeze
 pub live can_look_again = @is_frozen and @stage is :hunt(hunt) and not hunt.is_second_look
 
+// A storm waits while the stage is scrolled out of the window, even in part.
+var is_stage_in_sight = true
+pub live is_waiting = @is_hunting and not @is_frozen and not @is_stage_in_sight
+
 // The storm that's on the stage, or else the one that comes next, counting from 0.
 pub live storm_number: Size = @stage.ticket()?.number else @history.outcomes.size
 
@@ -68,12 +73,13 @@ fn show(take next: Scene, from: F64) {
   @scene_count += 1
   @clock = from
   @closeness = 0.0
+  @is_stage_in_sight = true
   @is_report_open = false
   sound.wake()
-
-  // On a small screen, the stage may have been scrolled out of sight.
-  Window.scroll_into_view("stage")
+  scroll_to_stage()
 }
+
+pub fn scroll_to_stage() { Window.scroll_into_view("stage") }
 
 pub fn next_storm() {
   if not @is_hunting { show(:hunt(Hunt.next(@history)), 0.0) }
@@ -148,7 +154,10 @@ fn advance(seconds: F64) {
   ticks = seconds * F64(ticks_a_second)
   match @stage {
     :lobby(_) => @clock = (@clock + ticks) % freeze
-    :hunt(_) => @clock = min(@clock + ticks, freeze)
+    :hunt(_) => {
+      @is_stage_in_sight = sight.has_stage()
+      if @is_stage_in_sight { @clock = min(@clock + ticks, freeze) }
+    }
     :review(review) => advance_replay(seconds, F64(replay.last_tick(review.round)))
   }
 }

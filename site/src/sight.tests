@@ -31,6 +31,26 @@ test "a storm that's scrolled away waits, and goes on from there once the stage 
   expect heading(tab) == "Which one cheated?"
 }
 
+test "a storm that's waiting says so in the window, and offers a way back" {
+  offer = "The storm is waiting. Go back to it"
+  tab = open_with(fresh, width: 390, height: 660)
+  tab.click("Begin the watch")
+  wait(300ms)
+  expect not tab.is_visible(offer)
+  turn_wheel(tab, 600.0)
+  wait(100ms)
+  expect 0.0 < tab.bounding_box(offer).y < 620.0
+  tab.click(offer)
+  wait(100ms)
+  expect not tab.is_visible(offer) and is_storm_moving(tab)
+
+  // After the freeze there's nothing to wait for.
+  wait_for_freeze()
+  turn_wheel(tab, 600.0)
+  wait(100ms)
+  expect not is_stage_shown(tab, 660) and not tab.is_visible(offer)
+}
+
 // All of the stage is in the window, or else the window is too short and has nothing but the stage.
 fn is_stage_shown(tab: BrowserTab, down: Int) -> Bool {
   box = tab.bounding_box(css("#stage"))

@@ -1,0 +1,21 @@
+// Whether the player can see the stage.
+import browser
+import page
+
+// A page scrolls by whole pixels, and the stage's edges fall between them.
+const slack = 1.0
+
+// False if scrolling would bring more of the stage into the window. That's the visual viewport,
+// which leaves out the scroll bars and follows a pinch.
+pub fn has_stage() -> Bool {
+  stage = page.rect("#stage") else return false
+  seen = window.visual_viewport else panic("a page that's drawn has a viewport")
+  is_lined_up(stage.x - seen.offset_left, stage.width, seen.width)
+    and is_lined_up(stage.y - seen.offset_top, stage.height, seen.height)
+}
+
+// Along one axis, the stage is all in the window, or else it's the larger and fills the window.
+fn is_lined_up(start: F64, length: F64, window_length: F64) -> Bool {
+  spare = window_length - length
+  min(spare, 0.0) - slack < start < max(spare, 0.0) + slack
+}
