@@ -1,0 +1,59 @@
+import test_tabs { BrowserTab, css, open_tab, wait }
+import ./helpers { clock_of, heading, open_with, saved_in, wait_for_freeze }
+import ./record { Record }
+
+with test_tabs
+
+const fresh = Record { seed: 11 }
+const last_look = "This is your last look at this storm."
+const both_used = "Both looks at this storm are used."
+
+fn begin_after_reload(tab: BrowserTab) {
+  tab.reload()
+  tab.click("Begin the watch")
+}
+
+test "a reload uses up the second look, and after another the storm comes back frozen" {
+  set_time_limit(120s)
+  tab = open_with(fresh)
+  tab.click("Begin the watch")
+  wait(1s)
+  expect not tab.is_visible(last_look)
+  begin_after_reload(tab)
+  expect clock_of(tab) < 10.0
+  was_told = tab.is_visible(last_look)
+  wait_for_freeze()
+  expect not tab.is_visible("Watch once more") and was_told
+  tab.press("r")
+  expect heading(tab) == "Which one cheated?" and saved_in(tab).outcomes.is_empty()
+
+  begin_after_reload(tab)
+  expect heading(tab) == "Which one cheated?" and tab.is_visible("Stone 9")
+  expect tab.is_visible(both_used) and not tab.is_visible("Watch once more")
+  tab.press("2")
+  expect heading(tab) == "Caught it"
+  expect tab.texts(css(".senses li small"))[1] == "Level 3 · caught 1 of 1"
+  wait(2s)
+  expect tab.value("Moment in the replay") != "0"
+
+  tab.click("Next storm")
+  expect not tab.is_visible(last_look)
+  wait_for_freeze()
+  expect not tab.is_visible(both_used)
+  tab.click("Watch once more")
+  expect heading(tab) == "Watch the hail" and tab.is_visible(last_look)
+}
+
+test "a second tab gets the last look, and then the first can't play the storm again" {
+  set_time_limit(120s)
+  (first, second) = (open_with(fresh), open_tab("/"))
+  second.set_frame_rate(20)
+  first.click("Begin the watch")
+  wait_for_freeze()
+  expect first.is_visible("Watch once more")
+  second.click("Begin the watch")
+  expect not first.is_visible("Watch once more") and first.is_visible(both_used)
+  expect heading(second) == "Watch the hail" and second.is_visible(last_look)
+  first.press("r")
+  expect heading(first) == "Which one cheated?"
+}
