@@ -1,3 +1,4 @@
+import random
 import test_tabs { BrowserTab, css, open_tab, wait }
 import ./helpers { clock_of, heading, open_with, saved_in, wait_for_freeze }
 import ./record { Record }
@@ -56,4 +57,42 @@ test "a second tab gets the last look, and then the first can't play the storm a
   expect heading(second) == "Watch the hail" and second.is_visible(last_look)
   first.press("r")
   expect heading(first) == "Which one cheated?"
+}
+
+fn is_playing(tab: BrowserTab) -> Bool { heading(tab) == "Watch the hail" }
+
+test "each storm plays the first two times that it's asked for, by any tab and in any way" {
+  set_time_limit(120s)
+  var rng = random.new(each(0..3))
+  tabs = [open_with(fresh), open_tab("/")]
+  tabs[1].set_frame_rate(20)
+
+  // Storms are numbered by how many had been answered when they were dealt.
+  var answered = 0, times_asked = Map<Int, Int>(), on_stage: List<Int?> = [none, none]
+  for _ in 0..14 {
+    which = rng.below(2)
+    tab = tabs[which]
+    if on_stage[which] is some(storm) and rng.below(3) > 0 {
+      if is_playing(tab) { wait_for_freeze() }
+      if rng.below(2) == 0 {
+        tab.press("1")
+        if storm == answered { answered += 1 }
+        on_stage[which] = none
+        continue
+      }
+
+      tab.press("r")
+    } else {
+      if on_stage[which] is not none { tab.reload() }
+      tab.press("n")
+      on_stage[which] = answered
+    }
+
+    edit times = times_asked.get_or_insert(on_stage[which] else panic("a storm is on"), 0)
+    times += 1
+    expect is_playing(tab) == (times <= 2)
+  }
+
+  expect saved_in(tabs[0]).outcomes.size == answered
+  expect answered > 0 and times_asked.any((_, times) => times > 2)
 }
