@@ -18,20 +18,21 @@ Chromium.
    at the same moment. So a slow fall mostly lags along the honest line: at level 1 it's 99 units
    behind, but typically under 6 to the side, and the replay's two paths overlap. Asking for room
    between the lines would reject most of today's slow falls.
-2. **Should leaving a storm cost anything?** A reload gives any number of looks at the same storm,
-   and the answer counts in full. It could deal a new storm, or count a miss.
-3. **Should the cheat be equally likely in each place?** It wears 5 in about 8% of rounds, and 2 or
+2. **Should the cheat be equally likely in each place?** It wears 5 in about 8% of rounds, and 2 or
    8 in about 13% each. Evening that out would mean rejecting more rounds.
-4. **May a stone sink into a gutter?** `step` frees it from one face at a time, so its rim can be
+3. **May a stone sink into a gutter?** `step` frees it from one face at a time, so its rim can be
    about 4 units inside the other, and rest 3 deep. That's the same for every stone. Freeing it from
    both would change most rounds.
-5. **Should a player be told that their record can't be read?** They get a fresh start without a
+4. **Should a player be told that their record can't be read?** They get a fresh start without a
    word, and the old text is kept in the browser under "record.unread".
 
 ## How to play
 
 - Click a stone as soon as it feels wrong, or wait for the storm to freeze, and then click it or
-  press its number. You can watch a storm once more before you answer.
+  press its number.
+- A storm may be watched twice in all, over reloads and in all tabs together. A look is used as soon
+  as it begins, and after both the storm comes back frozen, to be answered as usual. Examples and
+  replays use none. A tab can't play its storm again once another has answered it or started over.
 - A storm waits while any of the stage is scrolled out of the window, and a button takes you back
   to it. If the window is too small for the stage, the storm plays while the stage fills it.
 - Each kind of cheat has its own level, from 1 to 10. A cheat strays by at least five stone widths
@@ -41,8 +42,15 @@ Chromium.
   kind with the highest level as the one that you feel most keenly. It's a game and not an
   experiment, since one blind guess in nine is right.
 - The eye beside each kind shows an example. N goes on, R replays, Z zooms and M mutes.
-- Your record is kept in this browser. A storm that you leave unanswered isn't counted, and once
-  you have a record the same storm comes up again.
+- Your record is kept in this browser. A storm that you leave unanswered isn't counted, and comes
+  up again.
+
+## Known limits
+
+- If the browser can't save, play goes on, but a reload or another tab forgets the looks and the
+  answers that weren't saved.
+- A browser has no lock on its storage, so two tabs that begin within a few milliseconds of each
+  other may be charged one look between them. One that's killed may lose its last minute of saves.
 
 ## The rules, and what's proved
 
@@ -88,6 +96,8 @@ These are proved too, in record.stet, scene.stet, words.stet, picking.stet and a
   those at the highest level.
 - **A storm is dealt at its ticket's kind and level,** and that level is the one that the record
   holds for the kind. A second look is at the same storm.
+- **The record gives a storm two looks.** Each is taken from the record as it's given, a storm that
+  has had both is marked as frozen, and the next has two again. Taking a look changes no answer.
 - **The record and the verdict agree.** An answer is a catch just when it picks the cheat. The
   record gets that verdict, with the kind and level that were played, and the review has the level
   that results. The record takes one answer for each storm, and a later one changes nothing.
@@ -95,11 +105,12 @@ These are proved too, in record.stet, scene.stet, words.stet, picking.stet and a
 - **Every stone has a number** at the freeze, and the numbers run from left to right.
 - **A press that lands on a stone picks a stone that it landed on,** whatever trails cross it.
 - **Describing a violation never panics.**
-- **Only answering a storm, starting over and muting write to the browser's storage,** and the page
-  starts over only after a yes in a dialog.
+- **Only beginning a look, answering a storm, starting over and muting write to the browser's
+  storage,** and the page starts over only after a yes in a dialog.
 
 These proofs stop at values. That the page hands them its saved record and the stone that was
-picked, and then saves and shows what they return, is only tested.
+picked, and then saves and shows what they return, is only tested. So is that a storm which is
+marked as frozen doesn't play.
 
 ## What's only tested
 
@@ -111,7 +122,8 @@ picked, and then saves and shows what they return, is only tested.
 - Which stone a press picks if it lands on none. That's the nearest within reach, and a moving
   stone's trail counts for 0.15 seconds.
 - Everything on the page: where in the scene a press lands, what's painted on screens of each size,
-  the words and figures in the verdict and the reading, and two tabs answering the same storm.
+  the words and figures in the verdict and the reading, and two tabs watching and answering the
+  same storm.
 - That the page keeps the view clear. The stage is scrolled into the window when a storm starts, on
   screens from 320 pixels wide, and notices are hidden until it's answered. It waits if the tab is
   hidden or the stage is scrolled away, slows down if frames are few, and no key starts it behind a

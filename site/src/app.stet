@@ -16,7 +16,17 @@ import ./views/stage { Stage }
 // The record is forgotten only after the player has said yes, and only an answer is added to it.
 claim before game.start_over() { dialog.confirm returned true }
 claim never uses record.Record.add except [scene.Hunt.answer]
-claim never uses Storage.set except [game.accuse, game.start_over, sound.toggle]
+
+claim never uses Storage.set except [
+  game.next_storm,
+  game.look_again,
+  game.accuse,
+  game.start_over,
+  sound.toggle,
+]
+
+// Only a storm that's being put on the stage uses a look.
+claim never uses record.Record.use_look except [scene.Hunt.next, scene.Hunt.second_look]
 
 view Page() {
   live sound_label = if sound.is_muted { "Turn the sound on" } else { "Turn the sound off" }

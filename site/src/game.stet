@@ -43,7 +43,7 @@ pub live shot = @close_up.approached(@closeness)
 
 pub live is_hunting = @stage is :hunt(_)
 pub live is_frozen = @is_hunting and @clock >= freeze
-pub live can_look_again = @is_frozen and @stage is :hunt(hunt) and not hunt.is_second_look
+pub live can_look_again = @is_frozen and @stage is :hunt(hunt) and hunt.has_second_look(@history)
 
 // A storm waits while the stage is scrolled out of the window, even in part.
 var is_stage_in_sight = true
@@ -82,11 +82,16 @@ fn show(take next: Scene, from: F64) {
 pub fn scroll_to_stage() { Window.scroll_into_view("stage") }
 
 pub fn next_storm() {
-  if not @is_hunting { show(:hunt(Hunt.next(@history)), 0.0) }
+  if @is_hunting { return }
+  hunt = @saved.change(it => Hunt.next(edit it))
+  from = if hunt.showing == :frozen { freeze } else { 0.0 }
+  show(:hunt(hunt), from)
 }
 
 pub fn look_again() {
-  if @can_look_again and @stage is :hunt(hunt) { show(:hunt(hunt.second_look()), 0.0) }
+  if not @can_look_again { return }
+  :hunt(hunt) = @stage else return
+  if @saved.change(it => hunt.second_look(edit it)) is some(again) { show(:hunt(again), 0.0) }
 }
 
 pub fn accuse(pick: StoneIndex) {

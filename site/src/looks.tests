@@ -1,7 +1,8 @@
+import json
 import random
 import test_tabs { BrowserTab, css, open_tab, wait }
 import ./helpers { clock_of, heading, open_with, saved_in, wait_for_freeze }
-import ./record { Record }
+import ./record { Outcome, Record }
 
 with test_tabs
 
@@ -57,6 +58,60 @@ test "a second tab gets the last look, and then the first can't play the storm a
   expect heading(second) == "Watch the hail" and second.is_visible(last_look)
   first.press("r")
   expect heading(first) == "Which one cheated?"
+}
+
+test "a tab that hasn't heard of the last look is still refused another" {
+  tab = open_with(fresh)
+  tab.click("Begin the watch")
+  wait_for_freeze()
+  tab.store(:local, "record", json.encode(Record { ..fresh, looks_used: 2 }), is_heard: false)
+  tab.click("Watch once more")
+  expect heading(tab) == "Which one cheated?" and tab.is_visible(both_used)
+}
+
+test "a storm that the record has moved on from can't use the next storm's looks" {
+  tab = open_with(fresh)
+  tab.click("Begin the watch")
+  wait_for_freeze()
+  tab.store(:local, "record", json.encode(Record { seed: 12 }))
+  tab.press("r")
+  expect tab.is_visible("Your record has moved on in another tab.")
+  expect heading(tab) == "Which one cheated?" and saved_in(tab) == Record { seed: 12 }
+}
+
+test "examples use no look, and starting over gives two" {
+  miss = Outcome { kind: :slow_fall, level: 1, is_caught: false }
+  tab = open_with(Record { seed: 11, outcomes: [miss], looks_used: 1 })
+  tab.click("Show an example: Falls too slowly")
+  tab.press("r")
+  expect saved_in(tab).looks_used == 1
+  tab.click("Start over")
+  tab.click("Forget them")
+  tab.click("Begin the watch")
+  expect saved_in(tab).looks_used == 1 and not tab.is_visible(last_look)
+}
+
+test "with nothing saved, the first storm comes back after a reload for its last look" {
+  tab = open_tab("/")
+  tab.click("Begin the watch")
+  seed = saved_in(tab).seed
+  begin_after_reload(tab)
+  expect tab.is_visible(last_look) and saved_in(tab) == Record { seed, looks_used: 2 }
+}
+
+test "if the browser can't save, play goes on, with two looks until a reload" {
+  set_time_limit(120s)
+  tab = open_with(fresh)
+  tab.set_storage_full(true)
+  tab.click("Begin the watch")
+  wait_for_freeze()
+  tab.click("Watch once more")
+  wait_for_freeze()
+  expect tab.is_visible(both_used)
+  tab.press("2")
+  expect tab.is_visible("This kind goes up to level 3, where it's subtler.")
+  tab.click("Next storm")
+  expect heading(tab) == "Watch the hail" and not tab.is_visible(last_look)
 }
 
 fn is_playing(tab: BrowserTab) -> Bool { heading(tab) == "Watch the hail" }

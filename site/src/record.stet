@@ -13,7 +13,11 @@ pub const storms_a_watch = 4 * storms_a_kind
 pub data Outcome { kind: Kind, level: Level, is_caught: Bool }
 pub Outcome is Json
 
-pub data Record { seed: u32, outcomes: List<Outcome> = [] }
+pub const looks_a_storm = 2
+pub type Looks = Int where 0 <= it <= looks_a_storm
+
+// `looks_used` is how often the storm that's due has begun to play.
+pub data Record { seed: u32, outcomes: List<Outcome> = [], looks_used: Looks = 0 }
 pub Record is Json
 
 // Which storm is being played. `number` counts from 0, through all of the watches.
@@ -45,6 +49,27 @@ fn kinds_in_watch(seed: u32, watch: Int) -> List<Kind> {
   kinds
 }
 
+// Whether this is the storm that the record is waiting for an answer to.
+pub fn Record.is_due(self, ticket: Ticket) -> Bool {
+  ticket.seed == @seed and ticket.number == @outcomes.size
+}
+
+pub fn Record.has_look_at(self, ticket: Ticket) -> Bool {
+  @is_due(ticket) and @looks_used < looks_a_storm
+}
+
+// Returns false if the storm may not be played again.
+pub fn Record.use_look(edit self, ticket: Ticket) -> Bool {
+  claim result
+    == (ticket.seed == old @seed and ticket.number == old @outcomes.size and old @looks_used < 2)
+  claim @looks_used == old @looks_used + (if result { 1 } else { 0 })
+  claim @seed == old @seed and @outcomes == old @outcomes
+
+  if not @has_look_at(ticket) { return false }
+  @looks_used += 1
+  true
+}
+
 // Returns false, and counts nothing, if that storm has already been answered, as in another tab.
 pub fn Record.add(edit self, ticket: Ticket, is_caught: Bool) -> Bool {
   claim result == (ticket.seed == old @seed and ticket.number == old @outcomes.size)
@@ -55,6 +80,7 @@ pub fn Record.add(edit self, ticket: Ticket, is_caught: Bool) -> Bool {
   }
 
   claim @seed == old @seed
+  claim if result { @looks_used == 0 }
 
   // Nobody loses a level by a catch, gains one by a miss, or has another kind's level changed.
   claim if result and is_caught { level_held(@outcomes, ticket.kind) >= ticket.level }
@@ -63,8 +89,9 @@ pub fn Record.add(edit self, ticket: Ticket, is_caught: Bool) -> Bool {
     kind == ticket.kind or level_held(@outcomes, kind) == level_held(old @outcomes, kind)
   }
 
-  if ticket.seed != @seed or ticket.number != @outcomes.size { return false }
+  if not @is_due(ticket) { return false }
   @outcomes.push(Outcome { kind: ticket.kind, level: ticket.level, is_caught })
+  @looks_used = 0
   true
 }
 

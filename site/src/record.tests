@@ -70,3 +70,5 @@ test "a saved record reads back, unless it has a level that doesn't exist" {
   expect json.try_decode<Record>(json.encode(record)) == record
   expect json.try_decode<Record>(json.encode(record).replace(`"level":1`, `"level":11`)) is none
 }
+
+expect json.try_decode<Record>(`{"seed":11,"outcomes":[]}`) == Record { seed: 11, looks_used: 0 }

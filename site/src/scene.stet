@@ -8,27 +8,60 @@ import ./round { Round }
 import ./storm { StoneIndex, Storm }
 import ./violation { Kind }
 
+// A storm whose looks have both been used comes back frozen.
+pub type Showing = first_look | last_look | frozen
+
 // A storm that's being played. Only this file can make one, or turn it into a review.
 pub type Hunt {
   pub readonly round: Frozen<Round>,
   pub readonly ticket: Ticket,
-  pub readonly is_second_look: Bool = false,
+  pub readonly showing: Showing,
 }
   claim @round.violation.kind() == @ticket.kind and @round.level == @ticket.level
 
-// The storm that comes next for the player with this record.
-pub fn Hunt.next(history: Record) -> Hunt {
-  claim result.ticket == history.next_ticket() and not result.is_second_look
+// The storm that comes next for the player with this record, which is charged for the look.
+pub fn Hunt.next(edit history: Record) -> Hunt {
+  claim result.ticket == (old history).next_ticket()
   claim result.round.level == level_held(history.outcomes, result.round.violation.kind())
+  claim (result.showing == :first_look) == (old history.looks_used == 0)
+  claim (result.showing == :frozen) == (old history.looks_used == 2)
+  claim history.looks_used == min(old history.looks_used + 1, 2)
+
+  // Leaving a storm is no miss, and the same one comes back.
+  claim history.seed == old history.seed and history.outcomes == old history.outcomes
 
   ticket = history.next_ticket()
-  Hunt { round: Frozen.of(dealer.deal(ticket.round_seed(), ticket.kind, ticket.level)), ticket }
+  is_played = history.use_look(ticket)
+  Hunt {
+    round: Frozen.of(dealer.deal(ticket.round_seed(), ticket.kind, ticket.level)),
+    ticket,
+    showing: if not is_played {
+      :frozen
+    } else if history.has_look_at(ticket) {
+      :first_look
+    } else {
+      :last_look
+    },
+  }
 }
 
-pub fn Hunt.second_look(self) -> Hunt {
-  claim identical(result.round, @round) and result.ticket == @ticket and result.is_second_look
+pub fn Hunt.has_second_look(self, history: Record) -> Bool {
+  @showing == :first_look and history.has_look_at(@ticket)
+}
 
-  Hunt { ..self, is_second_look: true }
+// This is none if the look has been used, here or in another tab, or if the record has moved on.
+pub fn Hunt.second_look(self, edit history: Record) -> Hunt? {
+  claim if result is some(again) {
+    identical(again.round, @round) and again.ticket == @ticket and again.showing == :last_look
+  }
+
+  spec is_due = @ticket.seed == old history.seed and @ticket.number == old history.outcomes.size
+  claim (result is not none) == (@showing == :first_look and is_due and old history.looks_used < 2)
+  claim history.looks_used == old history.looks_used + (if result is none { 0 } else { 1 })
+  claim history.seed == old history.seed and history.outcomes == old history.outcomes
+
+  if @showing != :first_look or not history.use_look(@ticket) { return none }
+  Hunt { ..self, showing: :last_look }
 }
 
 // Puts the answer in the record, unless that has moved on, and returns the review that tells of it.
@@ -52,6 +85,8 @@ pub fn Hunt.answer(self, pick: StoneIndex, edit history: Record) -> Review {
   } else {
     identical(history, old history)
   }
+
+  claim if is_due { history.looks_used == 0 }
 
   // The player is told the level that the kind is now at, or else that the answer wasn't counted.
   claim result.answer?.next_level

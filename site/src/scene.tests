@@ -11,11 +11,13 @@ const under_way = Record {
 }
 
 test "a storm is dealt at its kind's level, and the record and the verdict agree on each pick" {
-  hunt = Hunt.next(under_way)
+  var begun = copy under_way
+  hunt = Hunt.next(edit begun)
+  again = hunt.second_look(edit begun) else panic("a storm has two looks")
   expect hunt.round.violation.kind() == :wrong_angle and hunt.round.level == 5
   for pick in 0..9 {
-    var history = copy under_way
-    review = hunt.second_look().answer(pick, edit history)
+    var history = copy begun
+    review = again.answer(pick, edit history)
     is_caught = pick == hunt.round.culprit
     expect review.is_catch() == is_caught
     expect history.outcomes[4..] == [Outcome { kind: :wrong_angle, level: 5, is_caught }]
@@ -24,8 +26,8 @@ test "a storm is dealt at its kind's level, and the record and the verdict agree
 }
 
 test "a second answer to a storm gets its own verdict, but isn't counted" {
-  hunt = Hunt.next(under_way)
   var history = copy under_way
+  hunt = Hunt.next(edit history)
   _ = hunt.answer((hunt.round.culprit + 1) % 9, edit history)
   late = hunt.answer(hunt.round.culprit, edit history)
   expect late.is_catch() and late.answer?.next_level is none

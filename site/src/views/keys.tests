@@ -33,7 +33,7 @@ test "no key answers, skips or restarts a storm that's still falling" {
   for key in ["3", "n", "r", "z", "enter"] { tab.press(key) }
   expect heading(tab) == "Watch the hail"
   wait(2700ms)
-  expect heading(tab) == "Which one cheated?" and saved_in(tab) == fresh
+  expect heading(tab) == "Which one cheated?" and saved_in(tab) == Record { ..fresh, looks_used: 1 }
 }
 
 test "a number that's pressed during the replay isn't a second answer" {

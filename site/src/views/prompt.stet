@@ -1,6 +1,6 @@
 // The card that says what's going on, and what to do next.
 import ../game
-import ../scene { Review }
+import ../scene { Hunt, Review }
 import ../words
 
 pub view Prompt() {
@@ -8,7 +8,7 @@ pub view Prompt() {
     <div role="status">
       match game.stage {
         :lobby(_) => <Welcome/>
-        :hunt(_) => <Instructions/>
+        :hunt(hunt) => <Instructions hunt={hunt}/>
         :review(review) => <Verdict review={review}/>
       }
     </div>
@@ -38,15 +38,21 @@ view Welcome() {
   <p>"Click the one that feels wrong. Each time you catch a kind of cheat, it gets subtler."</p>
 }
 
-view Instructions() {
+view Instructions(hunt: Hunt) {
   if game.is_frozen {
     <h2>"Which one cheated?"</h2>
     <p>"Click it, or press its number. If you aren't sure, go with your gut."</p>
+    if not game.history.is_due(hunt.ticket) {
+      <p class="looks">"Your record has moved on in another tab."</p>
+    } else if not game.can_look_again {
+      <p class="looks">"Both looks at this storm are used."</p>
+    }
   } else {
     <h2>"Watch the hail"</h2>
     <p>
       "Click a stone as soon as it feels wrong, or keep your eye on it until the storm freezes."
     </p>
+    if hunt.showing == :last_look { <p class="looks">"This is your last look at this storm."</p> }
   }
 }
 
