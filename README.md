@@ -23,8 +23,6 @@ Chromium.
 3. **May a stone sink into a gutter?** `step` frees it from one face at a time, so its rim can be
    about 4 units inside the other, and rest 3 deep. That's the same for every stone. Freeing it from
    both would change most rounds.
-4. **Should a player be told that their record can't be read?** They get a fresh start without a
-   word, and the old text is kept in the browser under "record.unread".
 
 ## How to play
 
@@ -43,7 +41,8 @@ Chromium.
   experiment, since one blind guess in nine is right.
 - The eye beside each kind shows an example. N goes on, R replays, Z zooms and M mutes.
 - Your record is kept in this browser. A storm that you leave unanswered isn't counted, and comes
-  up again.
+  up again. If the record can't be read, the first screen says so and play starts afresh. The old
+  text is kept in the browser under "record.unread".
 
 ## Known limits
 

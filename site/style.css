@@ -103,7 +103,7 @@ body:has(.hunting) :is(.toasts, .floating-panel, #notices) { visibility: hidden 
 
 .prompt h2 { margin: 0; font-size: 1.6rem; font-weight: 500 }
 .prompt p { margin: 0.55rem 0 0; line-height: 1.45 }
-.prompt .looks { color: var(--lamp) }
+.prompt .remark { color: var(--lamp) }
 .prompt footer { display: flex; gap: 0.6rem }
 .prompt footer button { flex: 1; height: 2.75rem; font-size: 1rem }
 

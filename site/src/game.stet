@@ -24,6 +24,7 @@ const glide_seconds = 0.9
 var first_seed = new_seed()
 live saved = storage.slot("record", Record { seed: @first_seed })
 pub live history = @saved.value
+pub live is_record_unreadable = @saved.is_unreadable
 
 pub var stage = new_lobby()
 

@@ -32,6 +32,9 @@ pub view Prompt() {
 
 view Welcome() {
   <h2>"One stone will cheat"</h2>
+  if game.is_record_unreadable {
+    <p class="remark">"Your saved record couldn't be read, so play starts afresh."</p>
+  }
   <p>
     "Nine hailstones fall in each storm. Eight keep to the laws of motion, and one breaks them, once."
   </p>
@@ -43,16 +46,16 @@ view Instructions(hunt: Hunt) {
     <h2>"Which one cheated?"</h2>
     <p>"Click it, or press its number. If you aren't sure, go with your gut."</p>
     if not game.history.is_due(hunt.ticket) {
-      <p class="looks">"Your record has moved on in another tab."</p>
+      <p class="remark">"Your record has moved on in another tab."</p>
     } else if not game.can_look_again {
-      <p class="looks">"Both looks at this storm are used."</p>
+      <p class="remark">"Both looks at this storm are used."</p>
     }
   } else {
     <h2>"Watch the hail"</h2>
     <p>
       "Click a stone as soon as it feels wrong, or keep your eye on it until the storm freezes."
     </p>
-    if hunt.showing == :last_look { <p class="looks">"This is your last look at this storm."</p> }
+    if hunt.showing == :last_look { <p class="remark">"This is your last look at this storm."</p> }
   }
 }
 

@@ -1,4 +1,4 @@
-import test_tabs { BrowserTab, css, role }
+import test_tabs { BrowserTab, css, open_tab, role }
 import ../helpers { culprit_number, heading, next_round, open_with, saved_in, wait_for_freeze }
 import ../record { Record }
 
@@ -94,10 +94,32 @@ test "no key starts a storm behind a dialog" {
   expect tab.is_visible(role(:dialog)) and heading(tab) == "One stone will cheat"
 }
 
-test "a saved record that can't be read gives a fresh start" {
+const unreadable = "Your saved record couldn't be read, so play starts afresh."
+
+test "a saved record that can't be read gives a fresh start, says so and is kept" {
+  text = each("not a record", `{"seed":1,"outcomes":[{"kind":"teleport"}]}`)
   tab = open_with(played(5))
-  tab.store(:local, "record", `{"seed":1,"outcomes":[{"kind":"teleport"}]}`)
+  tab.store(:local, "record", text)
   tab.reload()
+  expect tab.is_visible(unreadable)
   tab.click("Begin the watch")
   expect heading(tab) == "Watch the hail"
+  wait_for_freeze()
+  tab.click("Stone 1")
+  tab.reload()
+  expect not tab.is_visible(unreadable) and saved_in(tab).outcomes.size == 1
+  expect tab.stored(:local, "record.unread") == text
+}
+
+test "nobody else is told that their record can't be read" {
+  tab = open_tab("/")
+  expect not tab.is_visible(unreadable)
+
+  // This one is from before looks were counted.
+  older = `{"seed":3,"outcomes":[{"kind":"slow_fall","level":1,"is_caught":true}]}`
+  tab.store(:local, "record", older)
+  tab.reload()
+  expect not tab.is_visible(unreadable) and tab.is_visible("Level 3 · caught 1 of 1")
+  tab.click("Next storm")
+  expect saved_in(tab).looks_used == 1
 }
