@@ -39,6 +39,8 @@ Chromium.
 - A *watch* is twelve storms, three of each kind. After each comes your *reading*, which names the
   kind with the highest level as the one that you feel most keenly. It's a game and not an
   experiment, since one blind guess in nine is right.
+- In a replay, a white ring is labelled where the cheating began, and a green one where an early
+  turn should have met the ice.
 - The eye beside each kind shows an example. N goes on, R replays, Z zooms and M mutes.
 - Your record is kept in this browser. A storm that you leave unanswered isn't counted, and comes
   up again. If the record can't be read, the first screen says so and play starts afresh. The old
@@ -88,7 +90,7 @@ dealer always finds a round in the end is only tested. So are the definitions th
 with the code: `step`, the search for the nearest ice, and the arithmetic of vectors, such as
 distance and turning.
 
-These are proved too, in record.stet, scene.stet, words.stet, picking.stet and app.stet:
+These are proved too, in record.stet, scene.stet, words.stet, picking.stet, sheet.stet and app.stet:
 
 - **A kind's level comes from that kind's latest storm,** by the staircase under How to play, and
   starts at 1. An answer changes no other kind's level. The kinds which are called keenest are just
@@ -103,6 +105,9 @@ These are proved too, in record.stet, scene.stet, words.stet, picking.stet and a
 - **A watch has three storms of each kind.**
 - **Every stone has a number** at the freeze, and the numbers run from left to right.
 - **A press that lands on a stone picks a stone that it landed on,** whatever trails cross it.
+- **No label in a replay covers another or crosses the stage's edge.** One that had no room would
+  be left out. That each has room when the replay ends is only tested, on stages from 288 pixels
+  wide.
 - **Describing a violation never panics.**
 - **Only beginning a look, answering a storm, starting over and muting write to the browser's
   storage,** and the page starts over only after a yes in a dialog.

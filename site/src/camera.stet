@@ -39,10 +39,6 @@ pub fn Camera.approached(self, closeness: F64) -> Camera {
 // Where a point appears, in a picture of the scene's own size.
 pub fn Camera.project(self, point: Vector) -> Vector { (point - @corner) * (width / @span) }
 
-pub fn Camera.sees(self, point: Vector) -> Bool { @kept_inside(point, Vector {}) == point }
-
-// The nearest place for the center of a box, which reaches `half` to each side, to be all in sight.
-pub fn Camera.kept_inside(self, center: Vector, half: Vector) -> Vector {
-  (low, high) = (@corner + half, @corner + Vector { x: @span, y: @span * aspect } - half)
-  Vector { x: max(low.x, min(center.x, high.x)), y: max(low.y, min(center.y, high.y)) }
+pub fn Camera.sees(self, point: Vector) -> Bool {
+  0.0 <= point.x - @corner.x <= @span and 0.0 <= point.y - @corner.y <= @span * aspect
 }

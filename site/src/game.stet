@@ -6,7 +6,7 @@ import ./clatter
 import ./physics { storm_ticks, ticks_a_second }
 import ./picking
 import ./record { Record, storms_a_watch }
-import ./replay
+import ./replay { Framing }
 import ./scene { Hunt, Review, Scene }
 import ./sight
 import ./sound
@@ -41,6 +41,11 @@ pub var is_replaying = false
 
 live close_up = if @stage is :review(review) { replay.close_up(review.round) } else { Camera {} }
 pub live shot = @close_up.approached(@closeness)
+
+// A replay is laid out for the stage's width, in the screen's pixels.
+var stage_width = 960
+pub live framing = Framing { camera: @shot, pixels_wide: @stage_width }
+pub live resting_framing = Framing { ..@framing, camera: if @is_close_up { @close_up } else { Camera {} } }
 
 pub live is_hunting = @stage is :hunt(_)
 pub live is_frozen = @is_hunting and @clock >= freeze
@@ -129,6 +134,8 @@ pub fn seek(tick: Int) {
   @is_replaying = false
   @clock = F64(tick)
 }
+
+pub fn set_stage_width(pixels: Int) { @stage_width = max(pixels, 1) }
 
 pub fn toggle_close_up() { @is_close_up = not @is_close_up }
 

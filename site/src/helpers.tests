@@ -53,3 +53,17 @@ pub fn press_at(tab: BrowserTab, point: Vector) {
 }
 
 pub fn heading(tab: BrowserTab) -> Text { tab.texts(css(".prompt h2")).join("") }
+
+// The last moment of the replay of this record's next storm, once this stone has been picked.
+pub fn finished_replay(saved: Record, number: Int, across: Int, down: Int) -> BrowserTab {
+  tab = open_with(Record { ..saved, looks_used: 2 }, width: across, height: down)
+  tab.press("n")
+  tab.press("{number}")
+  tab.type("Moment in the replay", "90")
+  wait(1100ms)
+  tab
+}
+
+pub fn stage_width(tab: BrowserTab) -> Int {
+  tab.bounding_box(css("#hail")).width.round().to_int_clamped()
+}

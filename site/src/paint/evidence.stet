@@ -1,14 +1,14 @@
 // The replay, which has the honest path beside the false one.
 import browser
-import ../camera { Camera }
 import ../citadel { height, width }
 import ../physics { Flight, position_at, radius }
-import ../replay
+import ../replay { Framing }
 import ../round { Round }
 import ../scene { Review }
+import ../sheet { Label, Sheet, Topic }
 import ../vector { Vector }
 import ./hail
-import ./shapes { Pen, at, fill_disc, glow, stroke_line, stroke_ring }
+import ./shapes { Pen, fill_disc, glow, stroke_line, stroke_ring }
 
 const honest_color = "#6ff0c4"
 const false_color = "#ff8a7a"
@@ -17,9 +17,8 @@ const pick_color = "#ffd98a"
 // The marks along a path are this far apart in time, so they bunch up where a stone is slow.
 const ticks_between_marks = 6
 
-// `pixel` is the size of one of the screen's pixels in the scene's units.
-pub fn paint(pen: Pen, review: Review, clock: F64, camera: Camera, pixel: F64) {
-  round = review.round
+pub fn paint(pen: Pen, review: Review, clock: F64, framing: Framing) {
+  (round, pixel) = (review.round, framing.pixel())
   pen.fill_style = "rgb(6 22 84 / 0.26)"
   pen.fill_rect(0, 0, width, height)
   bystanders(pen, round, clock)
@@ -40,7 +39,9 @@ pub fn paint(pen: Pen, review: Review, clock: F64, camera: Camera, pixel: F64) {
 
   hail.stone(pen, fake)
   stroke_ring(pen, fake, radius, false_color, 3.0 * pixel)
-  labels(pen, review, clock, camera, pixel)
+  if review.answer is some(answer) and not review.is_catch() {
+    stroke_ring(pen, position_at(round.flights[answer.pick], clock), radius, pick_color, 2.0 * pixel)
+  }
 }
 
 fn bystanders(pen: Pen, round: Round, clock: F64) {
@@ -72,10 +73,8 @@ fn parted_paths(pen: Pen, round: Round, clock: F64, pixel: F64) {
   }
 
   // An outline shows where the honest stone meets the ice, which an early turn never does.
-  for stone in round.honest[start + 1..clock.to_int_clamped(start) + 1] {
-    if stone.knock is not none {
-      stroke_ring(pen, stone.position, radius, honest_color, 1.5 * pixel)
-    }
+  if replay.contact(round, clock) is some(point) {
+    stroke_ring(pen, point, radius, honest_color, 1.5 * pixel)
   }
 
   // This is the stone's outline at the moment that it began to cheat.
@@ -91,59 +90,40 @@ fn ruler(pen: Pen, round: Round, pixel: F64) {
   pen.set_line_dash(List<F64>())
 }
 
-fn labels(pen: Pen, review: Review, clock: F64, camera: Camera, pixel: F64) {
-  round = review.round
-  if review.answer is some(answer) and not review.is_catch() {
-    picked = position_at(round.flights[answer.pick], clock)
-    stroke_ring(pen, picked, radius, pick_color, 2.0 * pixel)
-    if camera.sees(picked) {
-      label(pen, "your pick", picked, at(0.0, -1.0), pick_color, camera, pixel)
-    }
-  }
-
-  // The two labels go on opposite sides, where they cover neither each other nor a steep path.
-  tick = replay.last_tick(round)
-  offset = round.false_flight()[tick].position - round.honest[tick].position
-  apart = at(0.95.copysign(offset.x), 0.3.copysign(offset.y))
-  label(
-    pen,
-    "the cheat",
-    position_at(round.false_flight(), clock),
-    apart,
-    false_color,
-    camera,
-    pixel,
-  )
-  if clock > F64(round.violation.start + 12) {
-    label(pen, "honest path", position_at(round.honest, clock), -apart, honest_color, camera, pixel)
-  }
+table ink(topic: Topic) -> Str {
+  :cheat              => false_color
+  :honest or :contact => honest_color
+  :began              => "#ffffff"
+  :pick               => pick_color
 }
 
-// Writes the text beside a stone, on the side that `direction` points to.
-fn label(
-  pen: Pen,
-  text: Str,
-  stone: Vector,
-  direction: Vector,
-  color: Str,
-  camera: Camera,
-  pixel: F64,
-) {
-  half = at(3.9 * F64(text.size) + 9.0, 11.0) * pixel
-  beyond = min(half.x / direction.x.abs(), half.y / direction.y.abs())
-  center = camera.kept_inside(stone + direction * (radius + 10.0 * pixel + beyond), half)
-
+pub fn paint_labels(pen: Pen, sheet: Sheet, framing: Framing) {
   pen.save()
-  pen.translate(center.x, center.y)
-  pen.scale(pixel, pixel)
+  pen.translate(framing.camera.corner.x, framing.camera.corner.y)
+  pen.scale(framing.pixel(), framing.pixel())
+  for label in sheet.labels { leader(pen, label, radius / framing.pixel()) }
+  for label in sheet.labels { write(pen, label) }
+  pen.restore()
+}
+
+// A line from a label to the rim of what it's about.
+fn leader(pen: Pen, label: Label, rim: F64) {
+  length = label.nearest_to(label.subject).distance_to(label.subject)
+  if length <= rim { return }
+  end = label.nearest_to(label.subject)
+  stroke_line(pen, [label.subject.toward(end, rim / length), end], ink(label.topic), 1.0)
+}
+
+fn write(pen: Pen, label: Label) {
   pen.begin_path()
-  pen.round_rect(-half.x / pixel, -11, 2.0 * half.x / pixel, 22, 11)
+  pen.round_rect(label.left, label.top, label.width, label.height, 7)
   pen.fill_style = "rgb(6 12 31 / 0.82)"
   pen.fill()
-  pen.font = "600 13px system-ui, sans-serif"
+  pen.font = "600 {label.topic.font_size}px system-ui, sans-serif"
   pen.text_align = :center
   pen.text_baseline = :middle
-  pen.fill_style = color
-  pen.fill_text(text, 0, 0.5)
-  pen.restore()
+  pen.fill_style = ink(label.topic)
+
+  // A wide font is squeezed to fit.
+  pen.fill_text(label.topic.text, label.middle().x, label.middle().y + 0.5, label.width - 8)
 }

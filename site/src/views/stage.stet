@@ -3,6 +3,7 @@ import browser
 import ../camera { Camera }
 import ../citadel { height, width }
 import ../game
+import ../labels
 import ../paint/evidence
 import ../paint/hail
 import ../paint/lineup
@@ -83,6 +84,7 @@ fn keep_hail_painted(canvas: HTMLCanvasElement) {
   var painted: Look? = none
   loop {
     _ = await Window.next_frame()
+    game.set_stage_width(canvas.client_width)
     look = Look {
       scene_count: game.scene_count,
       pixels_wide: pixels_across(canvas),
@@ -92,14 +94,16 @@ fn keep_hail_painted(canvas: HTMLCanvasElement) {
     }
 
     if painted == look { continue }
-    paint_hail(clean_pen(canvas, look), look.shot.span / F64(max(canvas.client_width, 1)))
+    paint_hail(clean_pen(canvas, look))
     painted = look
   }
 }
 
-fn paint_hail(pen: Pen, pixel: F64) {
+fn paint_hail(pen: Pen) {
   if game.stage is :review(review) {
-    evidence.paint(pen, review, game.clock, game.shot, pixel)
+    evidence.paint(pen, review, game.clock, game.framing)
+    sheet = labels.at(review, game.clock, game.framing, game.resting_framing)
+    evidence.paint_labels(pen, sheet, game.framing)
     return
   }
 
@@ -109,7 +113,7 @@ fn paint_hail(pen: Pen, pixel: F64) {
   }
 
   hail.paint(pen, game.stage.flights(), game.clock)
-  if game.is_frozen { lineup.paint(pen, game.stage.flights(), @pointed_at, pixel) }
+  if game.is_frozen { lineup.paint(pen, game.stage.flights(), @pointed_at, game.framing.pixel()) }
 }
 
 fn pixels_across(canvas: HTMLCanvasElement) -> Int {
