@@ -1,6 +1,7 @@
 import test_tabs { BrowserTab, TestColor, css, wait }
 import ./helpers {
-  innocent_number, next_round, on_canvas, open_with, press_at, saved_in, wait_for_freeze,
+  finished_replay, innocent_number, next_round, on_canvas, open_with, press_at, saved_in,
+  stage_width, wait_for_freeze,
 }
 import ./physics
 import ./record { Record }
@@ -121,4 +122,41 @@ test "the next storm can begin in the middle of a replay, and has the whole scen
   snow = on_canvas(tab, Vector { x: 10.0, y: 685.0 })
   expect tab.color_at(css("#scenery"), snow.x, snow.y).r > 120
   expect not tab.is_visible(slider)
+}
+
+fn is_green(color: TestColor) -> Bool { color.r < 140 and color.g > 200 and color.a > 240 }
+
+// Each of these marks of the false path shows, unless the cheat is on it. Each of the honest path's
+// shows at its true height, somewhere that's clear of the false path.
+fn expect_side_by_side(tab: BrowserTab, dealt: Round, first_mark: Int) {
+  framing = Framing { camera: close_up(dealt), pixels_wide: stage_width(tab) }
+  start = dealt.violation.start
+  fake = dealt.false_flight()[start..=start + 48].map(stone => framing.on_screen(stone.position))
+  for ticks in 6 * first_mark..=48 by 6 {
+    spot = fake[ticks]
+    if spot.distance_to(fake[48]) > physics.radius / framing.pixel() + 3.0 {
+      expect is_coral(tab.color_at(css("#hail"), spot.x, spot.y))
+    }
+
+    real = framing.on_screen(dealt.honest[start + ticks].position)
+    row = List.filled_by(400, i => real + Vector { x: F64(if i % 2 == 0 { i } else { -i }) * 0.75 })
+    expect row.any(it => {
+      0.0 < it.x < F64(framing.pixels_wide - 1)
+        and fake.all(other => other.distance_to(it) > 10.0)
+        and is_green(tab.color_at(css("#hail"), it.x, it.y))
+    })
+  }
+}
+
+test "paths that are on one upright line are drawn side by side, and the verdict is as it was" {
+  set_time_limit(120s)
+  (seed, account) = each(
+    (u32(1), "leaving the ice 68% too fast. That put it 5.5 stone widths"),
+    (u32(4), "lost 67% of its falling speed. That put it 5.5 stone widths"),
+    (u32(5), "3.4 stone widths short of the ice. That put it 5.2 stone widths"),
+  )
+  (across, down) = each((1280, 800), (390, 660))
+  tab = finished_replay(Record { seed }, 3, across, down)
+  expect tab.has_text(css(".account"), account)
+  expect_side_by_side(tab, next_round(Record { seed }), 1)
 }
