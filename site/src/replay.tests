@@ -1,11 +1,14 @@
+import random
 import test_tabs { BrowserTab, TestColor, css, wait }
 import ./helpers {
   finished_replay, innocent_number, next_round, on_canvas, open_with, press_at, saved_in,
   stage_width, wait_for_freeze,
 }
+import ./level { Level }
 import ./physics
-import ./record { Record }
+import ./record { Outcome, Record }
 import ./vector { Vector }
+import ./violation { Kind }
 import ./words
 
 with test_tabs
@@ -159,4 +162,21 @@ test "paths that are on one upright line are drawn side by side, and the verdict
   tab = finished_replay(Record { seed }, 3, across, down)
   expect tab.has_text(css(".account"), account)
   expect_side_by_side(tab, next_round(Record { seed }), 1)
+}
+
+// Paths begin at one point, so those that are left in place have until halfway to part.
+test "the two paths can be told apart, for each kind at any level and on any screen" {
+  set_time_limit(120s)
+  kind = each(Kind.high_bounce, Kind.wrong_angle, Kind.early_turn, Kind.slow_fall)
+  var rng = random.new(Int(kind))
+  for _ in 0..3 {
+    level = Level(1 + rng.below(10))
+    outcomes = Kind.all.map(it => Outcome { kind: it, level, is_caught: false })
+    var saved = Record { seed: u32(rng.below(1 << 30)), outcomes }
+    while saved.next_ticket().kind != kind { saved.seed += 1 }
+
+    tab = finished_replay(saved, 1, 320 + rng.below(1000), 800)
+    expect_side_by_side(tab, next_round(saved), 4)
+    tab.close()
+  }
 }
