@@ -14,13 +14,9 @@ Chromium.
 
 ## Open questions for the owner
 
-1. **Is "too close" about moments or about lines?** The cheat is compared with where it should be
-   at the same moment. So a slow fall mostly lags along the honest line: at level 1 it's 99 units
-   behind, but typically under 6 to the side, and the replay's two paths overlap. Asking for room
-   between the lines would reject most of today's slow falls.
-2. **Should the cheat be equally likely in each place?** It wears 5 in about 8% of rounds, and 2 or
+1. **Should the cheat be equally likely in each place?** It wears 5 in about 8% of rounds, and 2 or
    8 in about 13% each. Evening that out would mean rejecting more rounds.
-3. **May a stone sink into a gutter?** `step` frees it from one face at a time, so its rim can be
+2. **May a stone sink into a gutter?** `step` frees it from one face at a time, so its rim can be
    about 4 units inside the other, and rest 3 deep. That's the same for every stone. Freeing it from
    both would change most rounds.
 
@@ -39,6 +35,11 @@ Chromium.
 - A *watch* is twelve storms, three of each kind. After each comes your *reading*, which names the
   kind with the highest level as the one that you feel most keenly. It's a game and not an
   experiment, since one blind guess in nine is right.
+- Where a replay's honest path would lie along the false one, it's moved aside, and the picture says
+  so. If it doubles back on itself it's spread out in time too, unless the cheat is a wrong angle.
+  Heights stay true, the stones and rings stay at their true places, and thin level lines join them
+  to the path. Paths stay put if their marks are apart from halfway on, neither stone ends on the
+  other's path, and they aren't end to end on one line. So that depends on the screen and the zoom.
 - In a replay, a white ring is labelled where the cheating began, and a green one where an early
   turn should have met the ice.
 - The eye beside each kind shows an example. N goes on, R replays, Z zooms and M mutes.
@@ -123,6 +124,7 @@ marked as frozen doesn't play.
 - That the rounds look right to a separate onlooker, which uses neither `step` nor the referee. For
   each kind at each level it has to find the one cheat and name it, and it measures the air around
   an early turn or a slow fall from the buildings' outlines.
+- That the replay's paths are side by side, and in the picture, on stages from 288 pixels wide.
 - Which stone a press picks if it lands on none. That's the nearest within reach, and a moving
   stone's trail counts for 0.15 seconds.
 - Everything on the page: where in the scene a press lands, what's painted on screens of each size,
@@ -139,8 +141,9 @@ Which knocks make a sound is tested, but nobody has listened to them, or played 
 
 In site/src, the rules have no vars or views. They build on each other in the order citadel,
 physics, storm, violation, referee, round and dealer. promises says what the claims on a round mean,
-record has the levels, and scene joins a round to the record. game.stet has the state, paint/ draws
-on the canvases, and views/ has the markup.
+record has the levels and the looks, and scene joins a round to the record. replay frames a replay,
+parting moves its honest path, and labels fills a sheet with its words. game.stet has the state,
+sight.stet asks where the stage is, paint/ draws on the canvases, and views/ has the markup.
 
 The page uses Stet's look, icons, dialog, toasts, tooltips, shortcuts and data_table. It leaves out
 extra/zoomable, which lets a person pan and pinch a finished picture. Here the page aims the camera

@@ -39,13 +39,14 @@ var closeness = 0.0
 pub var is_close_up = true
 pub var is_replaying = false
 
-live close_up = if @stage is :review(review) { replay.close_up(review.round) } else { Camera {} }
-pub live shot = @close_up.approached(@closeness)
-
 // A replay is laid out for the stage's width, in the screen's pixels.
 var stage_width = 960
-pub live framing = Framing { camera: @shot, pixels_wide: @stage_width }
-pub live resting_framing = Framing { ..@framing, camera: if @is_close_up { @close_up } else { Camera {} } }
+
+live plain = Framing { camera: Camera {}, pixels_wide: @stage_width }
+live far = if @stage is :review(it) { replay.whole_scene(it.round, @stage_width) } else { @plain }
+live near = if @stage is :review(it) { replay.close_up(it.round, @stage_width) } else { @plain }
+pub live framing = @near.approached(@far, @closeness)
+pub live resting_framing = if @is_close_up { @near } else { @far }
 
 pub live is_hunting = @stage is :hunt(_)
 pub live is_frozen = @is_hunting and @clock >= freeze

@@ -45,11 +45,11 @@ test "the replay draws the false path in coral and the honest one in green, near
   tick = dealt.violation.start + 24
   (fake, real) = (dealt.false_flight()[tick].position, dealt.honest[tick].position)
   wait(1s)
-  expect not is_coral(color_seen(tab, close_up(dealt), fake))
+  expect not is_coral(color_seen(tab, close_up(dealt, stage_width(tab)).camera, fake))
 
   wait(4s)
-  expect is_coral(color_seen(tab, close_up(dealt), fake))
-  expect has_hollow_mark(tab, close_up(dealt), real)
+  expect is_coral(color_seen(tab, close_up(dealt, stage_width(tab)).camera, fake))
+  expect has_hollow_mark(tab, close_up(dealt, stage_width(tab)).camera, real)
   expect tab.texts(css(".account")) == [words.account(dealt)]
 
   tab.click("Zoom out")
@@ -57,21 +57,24 @@ test "the replay draws the false path in coral and the honest one in green, near
   expect is_coral(color_seen(tab, Camera {}, fake)) and has_hollow_mark(tab, Camera {}, real)
 }
 
+fn expect_stones_in_place(tab: BrowserTab, shot: Camera, dealt: Round) {
+  (end, beside) = (dealt.violation.start + 48, Vector { x: -4.0, y: -2.0 })
+  stone = color_seen(tab, shot, dealt.false_flight()[end].position + beside)
+  ghost = color_seen(tab, shot, dealt.honest[end].position + beside)
+  expect stone.r > 230 and stone.b > 230 and stone.a == 255
+  expect ghost.g > ghost.r + 40 and ghost.a < 200
+}
+
 test "each path runs between its marks, and ends at the right stone" {
   (tab, dealt) = (after_a_miss(), next_round(fresh))
-  (shot, start) = (close_up(dealt), dealt.violation.start)
+  (shot, start) = (close_up(dealt, stage_width(tab)).camera, dealt.violation.start)
   wait(5s)
   between = [20, 21, 22, 26, 27, 28].map(ticks => start + ticks)
   expect between.all(tick => is_coral(color_seen(tab, shot, dealt.false_flight()[tick].position)))
 
   // The honest path is dashed, so only some of these fall on it.
   expect between.any(tick => color_seen(tab, shot, dealt.honest[tick].position).g > 200)
-
-  beside = Vector { x: -4.0, y: -2.0 }
-  stone = color_seen(tab, shot, dealt.false_flight()[start + 48].position + beside)
-  ghost = color_seen(tab, shot, dealt.honest[start + 48].position + beside)
-  expect stone.r > 230 and stone.b > 230 and stone.a == 255
-  expect ghost.g > ghost.r + 40 and ghost.a < 200
+  expect_stones_in_place(tab, shot, dealt)
 }
 
 test "the stone that was wrongly picked has a gold ring, and no other has" {
@@ -132,7 +135,7 @@ fn is_green(color: TestColor) -> Bool { color.r < 140 and color.g > 200 and colo
 // Each of these marks of the false path shows, unless the cheat is on it. Each of the honest path's
 // shows at its true height, somewhere that's clear of the false path.
 fn expect_side_by_side(tab: BrowserTab, dealt: Round, first_mark: Int) {
-  framing = Framing { camera: close_up(dealt), pixels_wide: stage_width(tab) }
+  framing = close_up(dealt, stage_width(tab))
   start = dealt.violation.start
   fake = dealt.false_flight()[start..=start + 48].map(stone => framing.on_screen(stone.position))
   for ticks in 6 * first_mark..=48 by 6 {
@@ -142,10 +145,9 @@ fn expect_side_by_side(tab: BrowserTab, dealt: Round, first_mark: Int) {
     }
 
     real = framing.on_screen(dealt.honest[start + ticks].position)
-    row = List.filled_by(400, i => real + Vector { x: F64(if i % 2 == 0 { i } else { -i }) * 0.75 })
-    expect row.any(it => {
-      0.0 < it.x < F64(framing.pixels_wide - 1)
-        and fake.all(other => other.distance_to(it) > 10.0)
+    row = List.filled_by(framing.pixels_wide - 1, x => Vector { x: F64(x) + 0.5, y: real.y })
+    expect row.sorted_by(it => it.distance_to(real).ordered_bits()).any(it => {
+      fake.all(other => other.distance_to(it) > 10.0)
         and is_green(tab.color_at(css("#hail"), it.x, it.y))
     })
   }
@@ -162,6 +164,13 @@ test "paths that are on one upright line are drawn side by side, and the verdict
   tab = finished_replay(Record { seed }, 3, across, down)
   expect tab.has_text(css(".account"), account)
   expect_side_by_side(tab, next_round(Record { seed }), 1)
+}
+
+test "a path that's moved leaves the cheat and the honest stone at their true places" {
+  (tab, dealt) = (finished_replay(Record { seed: 4 }, 3, 1280, 800), next_round(Record { seed: 4 }))
+  framing = close_up(dealt, stage_width(tab))
+  expect framing.parting.is_moved()
+  expect_stones_in_place(tab, framing.camera, dealt)
 }
 
 // Paths begin at one point, so those that are left in place have until halfway to part.

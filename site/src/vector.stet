@@ -14,6 +14,12 @@ pub fn Vector.differs_from(self, other: Vector) -> Bool {
 // The point that lies this share of the way to `other`.
 pub fn Vector.toward(self, other: Vector, share: F64) -> Vector { self + (other - self) * share }
 
+pub fn Vector.distance_to_segment(self, from: Vector, to: Vector) -> F64 {
+  along = to - from
+  share = (self - from).dot(along) / max(along.dot(along), 1e-9)
+  @distance_to(from.toward(to, share.clamp(0.0, 1.0)))
+}
+
 // A positive angle turns clockwise on the screen.
 pub fn Vector.rotated(self, radians: F64) -> Vector {
   (sin, cos) = (radians.sin(), radians.cos())
@@ -23,3 +29,5 @@ pub fn Vector.rotated(self, radians: F64) -> Vector {
 expect Vector { x: 1.0, y: 1.0 }.distance_to(Vector { x: 4.0, y: 5.0 }) == 5.0
 expect Vector { x: 2.0 }.toward(Vector { x: 6.0, y: 8.0 }, 0.25) == Vector { x: 3.0, y: 2.0 }
 expect Vector { x: 2.0 }.rotated(90.0.to_radians()).distance_to(Vector { y: 2.0 }) < 1e-9
+expect Vector { x: 1.0, y: 3.0 }.distance_to_segment(Vector {}, Vector { x: 4.0 }) == 3.0
+expect Vector { x: 8.0, y: 3.0 }.distance_to_segment(Vector {}, Vector { x: 4.0 }) == 5.0

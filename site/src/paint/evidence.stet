@@ -22,26 +22,36 @@ pub fn paint(pen: Pen, review: Review, clock: F64, framing: Framing) {
   pen.fill_style = "rgb(6 22 84 / 0.26)"
   pen.fill_rect(0, 0, width, height)
   bystanders(pen, round, clock)
+  if review.answer is some(answer) and not review.is_catch() {
+    stroke_ring(
+      pen,
+      position_at(round.flights[answer.pick], clock),
+      radius,
+      pick_color,
+      2.0 * pixel,
+    )
+  }
 
   start = round.violation.start
-  (real, fake) = (position_at(round.honest, clock), position_at(round.false_flight(), clock))
-  has_cheated = clock > F64(start)
+  fake = position_at(round.false_flight(), clock)
   run_up = path(round.honest, replay.first_tick(round), min(clock, F64(start)))
   stroke_line(pen, run_up, "rgb(225 240 255 / 0.7)", 2.0 * pixel)
-  if has_cheated { parted_paths(pen, round, clock, pixel) }
-  if clock >= F64(round.widest_tick()) { ruler(pen, round, pixel) }
 
-  if has_cheated {
-    fill_disc(pen, real, radius, "rgb(111 240 196 / 0.25)")
-    stroke_ring(pen, real, radius, honest_color, 2.0 * pixel)
+  if clock > F64(start) {
     glow(pen, fake, 3.0 * radius, "255 138 122", 0.6)
+    if framing.parting.is_moved() { level_lines(pen, round, clock, framing) }
+    lines(pen, round, clock, framing)
+    if clock >= F64(round.widest_tick()) { ruler(pen, round, pixel) }
+
+    // The marks go on top, unless the rings are so small that a mark would hide one.
+    are_rings_small = radius < 6.0 * pixel
+    if not are_rings_small { rings(pen, round, clock, pixel) }
+    marks(pen, round, clock, framing)
+    if are_rings_small { rings(pen, round, clock, pixel) }
   }
 
   hail.stone(pen, fake)
   stroke_ring(pen, fake, radius, false_color, 3.0 * pixel)
-  if review.answer is some(answer) and not review.is_catch() {
-    stroke_ring(pen, position_at(round.flights[answer.pick], clock), radius, pick_color, 2.0 * pixel)
-  }
 }
 
 fn bystanders(pen: Pen, round: Round, clock: F64) {
@@ -58,27 +68,51 @@ fn path(flight: Flight, from: Int, clock: F64) -> List<Vector> {
   whole_ticks.map(stone => stone.position) + [position_at(flight, clock)]
 }
 
-// The honest path is dashed and has hollow marks, so the two differ by more than their color.
-fn parted_paths(pen: Pen, round: Round, clock: F64, pixel: F64) {
-  start = round.violation.start
-  stroke_line(pen, path(round.false_flight(), start, clock), false_color, 3.0 * pixel)
-  pen.set_line_dash([5.0 * pixel, 7.0 * pixel])
-  stroke_line(pen, path(round.honest, start, clock), honest_color, 2.5 * pixel)
-  pen.set_line_dash(List<F64>())
+// These join a path that has been moved to the true places of the rings and the honest stone.
+fn level_lines(pen: Pen, round: Round, clock: F64, framing: Framing) {
+  var moments: List<F64> = [F64(round.violation.start + 1), clock]
+  if replay.contact(round, clock) is some(tick) { moments.push(F64(tick)) }
+  for moment in moments {
+    ends = [position_at(round.honest, moment), framing.on_honest_path(round, moment)]
+    stroke_line(pen, ends, "rgb(111 240 196 / 0.55)", framing.pixel())
+  }
+}
 
+// The honest path is dashed and has hollow marks, so the two differ by more than their color.
+fn lines(pen: Pen, round: Round, clock: F64, framing: Framing) {
+  (start, pixel) = (round.violation.start, framing.pixel())
+  stroke_line(pen, path(round.false_flight(), start, clock), false_color, 3.0 * pixel)
+  so_far = framing.parting.honest_path(round)[..=clock.to_int_clamped(start) - start]
+    + [framing.on_honest_path(round, clock)]
+  pen.set_line_dash([5.0 * pixel, 7.0 * pixel])
+  stroke_line(pen, so_far, honest_color, 2.5 * pixel)
+  pen.set_line_dash(List<F64>())
+}
+
+fn marks(pen: Pen, round: Round, clock: F64, framing: Framing) {
+  (start, pixel) = (round.violation.start, framing.pixel())
   for tick in start + ticks_between_marks..=clock.to_int_clamped() by ticks_between_marks {
-    fill_disc(pen, round.honest[tick].position, 4.5 * pixel, "#0a1634")
-    stroke_ring(pen, round.honest[tick].position, 4.5 * pixel, honest_color, 2.0 * pixel)
+    real = framing.on_honest_path(round, F64(tick))
+    fill_disc(pen, real, 4.5 * pixel, "#0a1634")
+    stroke_ring(pen, real, 4.5 * pixel, honest_color, 2.0 * pixel)
     fill_disc(pen, round.false_flight()[tick].position, 4.5 * pixel, false_color)
   }
+}
 
+fn rings(pen: Pen, round: Round, clock: F64, pixel: F64) {
   // An outline shows where the honest stone meets the ice, which an early turn never does.
-  if replay.contact(round, clock) is some(point) {
-    stroke_ring(pen, point, radius, honest_color, 1.5 * pixel)
+  if replay.contact(round, clock) is some(tick) {
+    stroke_ring(pen, round.honest[tick].position, radius, honest_color, 1.5 * pixel)
   }
 
   // This is the stone's outline at the moment that it began to cheat.
-  stroke_ring(pen, round.false_flight()[start + 1].position, radius, "#ffffff", 1.5 * pixel)
+  began = round.false_flight()[round.violation.start + 1].position
+  stroke_ring(pen, began, radius, "#ffffff", 1.5 * pixel)
+
+  // The honest stone is a ghost.
+  real = position_at(round.honest, clock)
+  fill_disc(pen, real, radius, "rgb(111 240 196 / 0.25)")
+  stroke_ring(pen, real, radius, honest_color, 2.0 * pixel)
 }
 
 // A line across the gap that the verdict speaks of.
@@ -94,6 +128,7 @@ table ink(topic: Topic) -> Str {
   :cheat              => false_color
   :honest or :contact => honest_color
   :began              => "#ffffff"
+  :moved or :spread   => "#c9d8f2"
   :pick               => pick_color
 }
 
@@ -101,17 +136,18 @@ pub fn paint_labels(pen: Pen, sheet: Sheet, framing: Framing) {
   pen.save()
   pen.translate(framing.camera.corner.x, framing.camera.corner.y)
   pen.scale(framing.pixel(), framing.pixel())
-  for label in sheet.labels { leader(pen, label, radius / framing.pixel()) }
+  for label in sheet.labels { leader(pen, label) }
   for label in sheet.labels { write(pen, label) }
   pen.restore()
 }
 
 // A line from a label to the rim of what it's about.
-fn leader(pen: Pen, label: Label, rim: F64) {
-  length = label.nearest_to(label.subject).distance_to(label.subject)
-  if length <= rim { return }
-  end = label.nearest_to(label.subject)
-  stroke_line(pen, [label.subject.toward(end, rim / length), end], ink(label.topic), 1.0)
+fn leader(pen: Pen, label: Label) {
+  subject = label.subject else return
+  if label.covers(subject) { return }
+  end = label.nearest_to(subject.center)
+  rim = subject.center.toward(end, subject.radius / subject.center.distance_to(end))
+  stroke_line(pen, [rim, end], ink(label.topic), 1.0)
 }
 
 fn write(pen: Pen, label: Label) {
@@ -125,5 +161,8 @@ fn write(pen: Pen, label: Label) {
   pen.fill_style = ink(label.topic)
 
   // A wide font is squeezed to fit.
-  pen.fill_text(label.topic.text, label.middle().x, label.middle().y + 0.5, label.width - 8)
+  for i, line in label.topic.text.lines() {
+    y = F64(label.top) + 3.5 + F64(label.topic.line_height()) * (F64(i) + 0.5)
+    pen.fill_text(line, label.middle().x, y, label.width - 8)
+  }
 }

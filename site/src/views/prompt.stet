@@ -55,7 +55,9 @@ view Instructions(hunt: Hunt) {
     <p>
       "Click a stone as soon as it feels wrong, or keep your eye on it until the storm freezes."
     </p>
-    if hunt.showing == :last_look { <p class="remark">"This is your last look at this storm."</p> }
+    if hunt.showing == :last_look {
+      <p class="remark">"This is your last look at this storm."</p>
+    }
   }
 }
 

@@ -26,6 +26,13 @@ data Aim { point: Vector, reach: F64 }
 var hover: Aim? = none
 live pointed_at = if game.is_frozen and @hover is some(aim) { aim.stone() } else { none }
 
+// Labels are slow to lay out, so that's done only for where the camera and the replay will stop.
+live last_labels = if game.stage is :review(review) {
+  some(labels.lay_out(review, game.resting_framing))
+} else {
+  none
+}
+
 // Everything that a picture depends on. It's painted again only when this changes.
 data Look {
   scene_count: Int,
@@ -71,7 +78,7 @@ fn keep_scenery_painted(canvas: HTMLCanvasElement) {
     look = Look {
       scene_count: game.scene_count,
       pixels_wide: pixels_across(canvas),
-      shot: game.shot,
+      shot: game.framing.camera,
     }
 
     if painted == look { continue }
@@ -88,7 +95,7 @@ fn keep_hail_painted(canvas: HTMLCanvasElement) {
     look = Look {
       scene_count: game.scene_count,
       pixels_wide: pixels_across(canvas),
-      shot: game.shot,
+      shot: game.framing.camera,
       clock: game.clock,
       pointed_at: @pointed_at,
     }
@@ -102,8 +109,10 @@ fn keep_hail_painted(canvas: HTMLCanvasElement) {
 fn paint_hail(pen: Pen) {
   if game.stage is :review(review) {
     evidence.paint(pen, review, game.clock, game.framing)
-    sheet = labels.at(review, game.clock, game.framing, game.resting_framing)
-    evidence.paint_labels(pen, sheet, game.framing)
+    if @last_labels is some(last) {
+      evidence.paint_labels(pen, labels.at(review, game.clock, game.framing, last), game.framing)
+    }
+
     return
   }
 
@@ -113,7 +122,9 @@ fn paint_hail(pen: Pen) {
   }
 
   hail.paint(pen, game.stage.flights(), game.clock)
-  if game.is_frozen { lineup.paint(pen, game.stage.flights(), @pointed_at, game.framing.pixel()) }
+  if game.is_frozen {
+    lineup.paint(pen, game.stage.flights(), @pointed_at, game.framing.pixel())
+  }
 }
 
 fn pixels_across(canvas: HTMLCanvasElement) -> Int {
