@@ -127,6 +127,20 @@ test "a seed always deals the same round" {
   expect deal(7, :early_turn, 3) == deal(7, :early_turn, 3)
 }
 
+// A saved record holds only a seed, so a change here would change the storm that a player left.
+test "seeds deal the rounds that they always have" {
+  var sum = 0.0
+  for kind in Kind.all {
+    for level in 1..=10 {
+      dealt = deal(100 * Int(kind) + level, kind, Level(level))
+      sum += F64(dealt.culprit + dealt.violation.start) + dealt.gap()
+      sum += dealt.flights.sum(flight => flight[780].position.x + flight[780].position.y)
+    }
+  }
+
+  expect sum.to_fixed(2) == "349995.11"
+}
+
 test "the cheat may be any stone, early or late in the storm" {
   set_time_limit(120s)
   rounds = List.filled_by(180, seed => deal(seed, Kind.all[seed % 4], 5))
