@@ -12,14 +12,6 @@ Chromium.
     stet prove
     stet release        # writes the site to site/dist
 
-## Open questions for the owner
-
-1. **Should the cheat be equally likely in each place?** It wears 5 in about 8% of rounds, and 2 or
-   8 in about 13% each. Evening that out would mean rejecting more rounds.
-2. **May a stone sink into a gutter?** `step` frees it from one face at a time, so its rim can be
-   about 4 units inside the other, and rest 3 deep. That's the same for every stone. Freeing it from
-   both would change most rounds.
-
 ## How to play
 
 - Click a stone as soon as it feels wrong, or wait for the storm to freeze, and then click it or
@@ -53,6 +45,10 @@ Chromium.
   answers that weren't saved.
 - A browser has no lock on its storage, so two tabs that begin within a few milliseconds of each
   other may be charged one look between them. One that's killed may lose its last minute of saves.
+- The cheat isn't equally likely in each place. It wears 5 in about 8% of rounds, and 2 or 8 in
+  about 13% each.
+- In a gutter, `step` frees a stone from one face at a time, so its rim can sink about 4 units into
+  the other, and rest 3 deep. That's the same for every stone.
 
 ## The rules, and what's proved
 
@@ -91,7 +87,8 @@ dealer always finds a round in the end is only tested. So are the definitions th
 with the code: `step`, the search for the nearest ice, and the arithmetic of vectors, such as
 distance and turning.
 
-These are proved too, in record.stet, scene.stet, words.stet, picking.stet, sheet.stet and app.stet:
+These are proved too, in record.stet, scene.stet, words.stet, picking.stet, sheet.stet, parting.stet
+and app.stet:
 
 - **A kind's level comes from that kind's latest storm,** by the staircase under How to play, and
   starts at 1. An answer changes no other kind's level. The kinds which are called keenest are just
@@ -99,7 +96,8 @@ These are proved too, in record.stet, scene.stet, words.stet, picking.stet, shee
 - **A storm is dealt at its ticket's kind and level,** and that level is the one that the record
   holds for the kind. A second look is at the same storm.
 - **The record gives a storm two looks.** Each is taken from the record as it's given, a storm that
-  has had both is marked as frozen, and the next has two again. Taking a look changes no answer.
+  has had both is marked as frozen, and an answer gives the next storm two. Taking a look changes no
+  answer. That starting over gives two is only tested.
 - **The record and the verdict agree.** An answer is a catch just when it picks the cheat. The
   record gets that verdict, with the kind and level that were played, and the review has the level
   that results. The record takes one answer for each storm, and a later one changes nothing.
@@ -108,7 +106,8 @@ These are proved too, in record.stet, scene.stet, words.stet, picking.stet, shee
 - **A press that lands on a stone picks a stone that it landed on,** whatever trails cross it.
 - **No label in a replay covers another or crosses the stage's edge.** One that had no room would
   be left out. That each has room when the replay ends is only tested, on stages from 288 pixels
-  wide.
+  wide, and so is that the labels are painted where they were laid out.
+- **Moving a point of the honest path aside leaves its height as it was.**
 - **Describing a violation never panics.**
 - **Only beginning a look, answering a storm, starting over and muting write to the browser's
   storage,** and the page starts over only after a yes in a dialog.
@@ -135,7 +134,8 @@ marked as frozen doesn't play.
   hidden or the stage is scrolled away, slows down if frames are few, and no key starts it behind a
   dialog.
 
-Which knocks make a sound is tested, but nobody has listened to them, or played the levels by eye.
+Which knocks make a sound is tested, but nobody has listened to them, or played the levels by eye. A
+storm should also wait if a pinch has moved the stage out of view, but that hasn't been tried.
 
 ## Where things are
 
