@@ -16,17 +16,20 @@ Chromium.
 
 - Click a stone as soon as it feels wrong, or wait for the storm to freeze, and then click it or
   press its number.
+- While just one look has been used, a pick before the cheating begins is *too soon*. That's a miss
+  like any other, whichever stone it's on. Once both are used, a pick is judged at any moment.
 - A storm may be watched twice in all, over reloads and in all tabs together. A look is used as soon
   as it begins, and after both the storm comes back frozen, to be answered as usual. Examples and
   replays use none. A tab can't play its storm again once another has answered it or started over.
 - A storm waits while any of the stage is scrolled out of the window, and a button takes you back
   to it. If the window is too small for the stage, the storm plays while the stage fills it.
 - Each kind of cheat has its own level, from 1 to 10. A cheat strays by at least five stone widths
-  at level 1, and by a little over half of one at level 10. A catch climbs two levels until you
-  first miss that kind, and one after that. A miss drops one.
-- A *watch* is twelve storms, three of each kind. After each comes your *reading*, which names the
-  kind with the highest level as the one that you feel most keenly. It's a game and not an
-  experiment, since one blind guess in nine is right.
+  at level 1, and by a little over half of one at level 10. A catch on the first look climbs two
+  levels until you first miss that kind, and one after that. A miss drops one.
+- A catch once both looks are used, in any tab or by a reload, is on a *second look*. It climbs one
+  level and never two, but it's no miss. Catches that were saved before this rule count as
+  first-look catches.
+- A *watch* is twelve storms, three of each kind. After each comes your *reading*.
 - Where a replay's honest path would lie along the false one, it's moved aside, and the picture says
   so. If it doubles back on itself it's spread out in time too, unless the cheat is a wrong angle.
   Heights stay true, the stones and rings stay at their true places, and thin level lines join them
@@ -39,8 +42,31 @@ Chromium.
   up again. If the record can't be read, the first screen says so and play starts afresh. The old
   text is kept in the browser under "record.unread".
 
+## The reading
+
+Each answer, caught or missed, earns its kind as many *points* as the level that it leaves that kind
+at. The reading adds these up over the latest eight whole watches, or all if there are fewer. An
+unfinished watch adds nothing, and one that has dropped out still shapes the levels.
+
+The headline is the first of these that applies. It names kinds in their usual order: high rebound,
+wrong angle, early turn, slow fall.
+
+1. **Clear.** Rank the kinds by points, and go down to the first that leads the next by 30 or more.
+   It and those above it are named, as in "You feel a wrong angle most keenly".
+2. **"The hail has kept its secrets",** if no kind averages more than 2 points a storm.
+3. **"You feel all four cheats alike",** if eight watches count, and the top and the bottom are
+   fewer than 30 points apart.
+4. **A hunch,** which names the kinds with the most points, as in "So far, a wrong angle is ahead"
+   or "So far, all four are even". It says how far they are ahead of the next.
+
+The points are four bars on one scale, most first and ties in the usual order. A full bar is 10
+points a storm. The details under them come from the watches that count, and "Copy to share" gives
+the same headline, watches and points.
+
 ## Known limits
 
+- Chance can still give a clear reading to a player who's equal at all four kinds. In the owner's
+  trials that was about one time in six at worst. One blind guess in nine is right.
 - If the browser can't save, play goes on, but a reload or another tab forgets the looks and the
   answers that weren't saved.
 - A browser has no lock on its storage, so two tabs that begin within a few milliseconds of each
