@@ -2,7 +2,7 @@
 import json
 import test_tabs { BrowserTab, css, open_blank_tab, wait }
 import ./dealer
-import ./physics { storm_ticks }
+import ./physics { position_at, storm_ticks }
 import ./record { Record }
 import ./round { Round }
 import ./vector { Vector }
@@ -50,6 +50,11 @@ pub fn press_at(tab: BrowserTab, point: Vector) {
   tab.point_at(css("#hail"), pixel.x, pixel.y)
   tab.pointer_down()
   tab.pointer_up()
+}
+
+// Presses the cheat of the storm that's due, while it's still falling.
+pub fn press_cheat(tab: BrowserTab) {
+  press_at(tab, position_at(next_round(saved_in(tab)).false_flight(), clock_of(tab)))
 }
 
 pub fn heading(tab: BrowserTab) -> Text { tab.texts(css(".prompt h2")).join("") }

@@ -1,7 +1,9 @@
 import json
 import random
 import test_tabs { BrowserTab, css, open_tab, wait }
-import ./helpers { clock_of, heading, open_with, saved_in, wait_for_freeze }
+import ./helpers {
+  clock_of, culprit_number, heading, next_round, open_with, press_cheat, saved_in, wait_for_freeze,
+}
 import ./record { Outcome, Record }
 
 with test_tabs
@@ -9,6 +11,10 @@ with test_tabs
 const fresh = Record { seed: 11 }
 const last_look = "This is your last look at this storm."
 const both_used = "Both looks at this storm are used."
+const second_look = "It took a second look."
+
+// This seed's first two storms are wrong angles, and the first one's cheat wears 2.
+fn angles(tab: BrowserTab) -> Text { tab.texts(css(".senses li small"))[1] }
 
 fn begin_after_reload(tab: BrowserTab) {
   tab.reload()
@@ -33,8 +39,8 @@ test "a reload uses up the second look, and after another the storm comes back f
   expect heading(tab) == "Which one cheated?" and tab.is_visible("Stone 9")
   expect tab.is_visible(both_used) and not tab.is_visible("Watch once more")
   tab.press("2")
-  expect heading(tab) == "Caught it"
-  expect tab.texts(css(".senses li small"))[1] == "Level 3 · caught 1 of 1"
+  expect heading(tab) == "Caught it" and tab.is_visible(second_look)
+  expect angles(tab) == "Level 2 · caught 1 of 1"
   wait(2s)
   expect tab.value("Moment in the replay") != "0"
 
@@ -58,6 +64,47 @@ test "a second tab gets the last look, and then the first can't play the storm a
   expect heading(second) == "Watch the hail" and second.is_visible(last_look)
   first.press("r")
   expect heading(first) == "Which one cheated?"
+}
+
+test "a second look's catch climbs one level, and a first look's still climbs two after it" {
+  set_time_limit(120s)
+  tab = open_with(fresh)
+  tab.click("Begin the watch")
+  wait_for_freeze()
+  tab.click("Watch once more")
+  wait(1500ms)
+  press_cheat(tab)
+  expect heading(tab) == "Caught it" and tab.is_visible(second_look)
+  expect angles(tab) == "Level 2 · caught 1 of 1"
+  tab.reload()
+  expect angles(tab) == "Level 2 · caught 1 of 1"
+
+  tab.click("Next storm")
+  wait_for_freeze()
+  tab.press("{culprit_number(next_round(saved_in(tab)))}")
+  expect heading(tab) == "Caught it" and not tab.is_visible(second_look)
+  expect angles(tab) == "Level 4 · caught 2 of 2"
+}
+
+test "a catch in the first tab is a second look's once another tab has begun the last look" {
+  set_time_limit(120s)
+  (first, second) = (open_with(fresh), open_tab("/"))
+  second.set_frame_rate(20)
+  first.click("Begin the watch")
+  wait_for_freeze()
+  second.click("Begin the watch")
+  first.press("2")
+  expect heading(first) == "Caught it" and first.is_visible(second_look)
+  expect angles(first) == "Level 2 · caught 1 of 1" and angles(second) == angles(first)
+}
+
+test "a tab that hasn't heard of the last look still counts its catch as a second look's" {
+  tab = open_with(fresh)
+  tab.click("Begin the watch")
+  wait_for_freeze()
+  tab.store(:local, "record", json.encode(Record { ..fresh, looks_used: 2 }), is_heard: false)
+  tab.press("2")
+  expect tab.is_visible(second_look) and angles(tab) == "Level 2 · caught 1 of 1"
 }
 
 test "a tab that hasn't heard of the last look is still refused another" {
@@ -109,7 +156,7 @@ test "if the browser can't save, play goes on, with two looks until a reload" {
   wait_for_freeze()
   expect tab.is_visible(both_used)
   tab.press("2")
-  expect tab.is_visible("This kind goes up to level 3, where it's subtler.")
+  expect tab.is_visible("This kind goes up to level 2, where it's subtler.")
   tab.click("Next storm")
   expect heading(tab) == "Watch the hail" and not tab.is_visible(last_look)
 }

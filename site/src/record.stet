@@ -10,7 +10,8 @@ import ./violation { Kind }
 pub const storms_a_kind = 3
 pub const storms_a_watch = 4 * storms_a_kind
 
-pub data Outcome { kind: Kind, level: Level, is_caught: Bool }
+// `is_second_look` is whether both looks had been used. Older records don't say.
+pub data Outcome { kind: Kind, level: Level, is_caught: Bool, is_second_look: Bool = false }
 pub Outcome is Json
 
 pub const looks_a_storm = 2
@@ -58,6 +59,12 @@ pub fn Record.has_look_at(self, ticket: Ticket) -> Bool {
   @is_due(ticket) and @looks_used < looks_a_storm
 }
 
+// Whether this storm's looks are both used, or were by the time that it was answered.
+pub fn Record.has_used_both_looks(self, ticket: Ticket) -> Bool {
+  if @is_due(ticket) { return @looks_used == looks_a_storm }
+  ticket.seed == @seed and @outcomes.get(ticket.number)?.is_second_look == true
+}
+
 // Returns false if the storm may not be played again.
 pub fn Record.use_look(edit self, ticket: Ticket) -> Bool {
   claim result
@@ -71,10 +78,17 @@ pub fn Record.use_look(edit self, ticket: Ticket) -> Bool {
 }
 
 // Returns false, and counts nothing, if that storm has already been answered, as in another tab.
-pub fn Record.add(edit self, ticket: Ticket, is_caught: Bool) -> Bool {
+pub fn Record.add(
+  edit self,
+  ticket: Ticket,
+  is_caught: Bool,
+  is_second_look: Bool = false,
+) -> Bool {
   claim result == (ticket.seed == old @seed and ticket.number == old @outcomes.size)
   claim if result {
-    @outcomes == old @outcomes + [Outcome { kind: ticket.kind, level: ticket.level, is_caught }]
+    @outcomes
+      == old @outcomes
+        + [Outcome { kind: ticket.kind, level: ticket.level, is_caught, is_second_look }]
   } else {
     identical(self, old self)
   }
@@ -89,8 +103,11 @@ pub fn Record.add(edit self, ticket: Ticket, is_caught: Bool) -> Bool {
     kind == ticket.kind or level_held(@outcomes, kind) == level_held(old @outcomes, kind)
   }
 
+  // A second look never climbs two.
+  claim if result and is_second_look { level_held(@outcomes, ticket.kind) <= ticket.level + 1 }
+
   if not @is_due(ticket) { return false }
-  @outcomes.push(Outcome { kind: ticket.kind, level: ticket.level, is_caught })
+  @outcomes.push(Outcome { kind: ticket.kind, level: ticket.level, is_caught, is_second_look })
   @looks_used = 0
   true
 }
@@ -99,12 +116,13 @@ pub fn Record.add(edit self, ticket: Ticket, is_caught: Bool) -> Bool {
 pub fn level_held(outcomes: [Outcome], kind: Kind) -> Level {
   claim if not outcomes.any(outcome => outcome.kind == kind) { result == 1 }
 
-  // A catch climbs two levels until that kind is first missed, and one after that. A miss drops
-  // one.
-  spec climb = if outcomes.all(it => it.kind != kind or it.is_caught) { 2 } else { 1 }
+  // A catch on the first look climbs two levels until that kind is first missed. Any other catch
+  // climbs one, and a miss drops one.
+  spec is_unmissed = outcomes.all(it => it.kind != kind or it.is_caught)
   claim every at, latest in outcomes {
     if latest.kind == kind
         and every later in at + 1..outcomes.size { outcomes[later].kind != kind } {
+      climb = if is_unmissed and not latest.is_second_look { 2 } else { 1 }
       result
         == if latest.is_caught { min(latest.level + climb, 10) } else { max(latest.level - 1, 1) }
     }
@@ -114,16 +132,16 @@ pub fn level_held(outcomes: [Outcome], kind: Kind) -> Level {
   level_after(last, outcomes.any(outcome => outcome.kind == kind and not outcome.is_caught))
 }
 
-// Until the first miss, a catch climbs two levels, to get quickly past what's easy.
+// Until the first miss, a first look's catch climbs two levels, to get quickly past what's easy.
 fn level_after(last: Outcome, has_missed: Bool) -> Level {
   claim if last.is_caught { result > last.level or result == top_level }
   claim if not last.is_caught {
     result == last.level - 1 or (last.level == 1 and result == 1)
   }
 
-  claim result <= last.level + (if has_missed { 1 } else { 2 })
+  claim result <= last.level + (if has_missed or last.is_second_look { 1 } else { 2 })
 
-  change = if not last.is_caught { -1 } else if has_missed { 1 } else { 2 }
+  change = if not last.is_caught { -1 } else if has_missed or last.is_second_look { 1 } else { 2 }
   Level((last.level + change).clamp(1, top_level))
 }
 

@@ -7,16 +7,16 @@ fn after(seed: u32, answers: [Bool]) -> Record {
   record
 }
 
-test "each kind's level follows a plain staircase" (seed: u32, answers: List<Bool>) {
+test "each kind's level follows a plain staircase" (seed: u32, answers: List<(Bool, Bool)>) {
   var record = Record { seed }, levels = [1, 1, 1, 1], strides = [2, 2, 2, 2]
-  for is_caught in answers + answers + answers {
+  for (is_caught, is_second_look) in answers + answers + answers {
     ticket = record.next_ticket()
     kind = Int(ticket.kind)
     expect ticket.level == levels[kind]
-    expect record.add(ticket, is_caught)
+    expect record.add(ticket, is_caught, is_second_look: is_second_look)
     if not is_caught { strides[kind] = 1 }
     levels[kind] = if is_caught {
-      min(levels[kind] + strides[kind], 10)
+      min(levels[kind] + (if is_second_look { 1 } else { strides[kind] }), 10)
     } else {
       max(levels[kind] - 1, 1)
     }
@@ -72,3 +72,10 @@ test "a saved record reads back, unless it has a level that doesn't exist" {
 }
 
 expect json.try_decode<Record>(`{"seed":11,"outcomes":[]}`) == Record { seed: 11, looks_used: 0 }
+
+test "an older record's catches are first looks', so it keeps its levels and its next storm" {
+  angle = `{"kind":"wrong_angle","level":1,"is_caught":true}`
+  older = json.decode<Record>(`{"seed":11,"looks_used":2,"outcomes":[` + angle + "]}")
+  expect not older.outcomes[0].is_second_look
+  expect older.next_ticket() == Ticket { seed: 11, number: 1, kind: :wrong_angle, level: 3 }
+}

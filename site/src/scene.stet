@@ -70,8 +70,16 @@ pub fn Hunt.answer(self, pick: StoneIndex, edit history: Record) -> Review {
   claim result.answer is some(answer) and answer.pick == pick and answer.ticket == @ticket
   claim result.is_catch() == (pick == @round.culprit)
 
-  // The record gets the storm that was played, and the verdict that the player is given.
+  // It's a second look once both have been used, whichever tab used them.
   spec is_due = @ticket.seed == old history.seed and @ticket.number == old history.outcomes.size
+  spec was_answered =
+    @ticket.seed == old history.seed and @ticket.number < old history.outcomes.size
+  spec are_both_used = @showing != :first_look
+    or (is_due and old history.looks_used == 2)
+    or (was_answered and (old history.outcomes)[@ticket.number].is_second_look)
+  claim result.answer?.is_second_look == are_both_used
+
+  // The record gets the storm that was played, and the verdict that the player is given.
   claim history.seed == old history.seed
   claim if is_due {
     history.outcomes
@@ -80,6 +88,7 @@ pub fn Hunt.answer(self, pick: StoneIndex, edit history: Record) -> Review {
           kind: @round.violation.kind(),
           level: @round.level,
           is_caught: result.is_catch(),
+          is_second_look: are_both_used,
         },
       ]
   } else {
@@ -92,16 +101,17 @@ pub fn Hunt.answer(self, pick: StoneIndex, edit history: Record) -> Review {
   claim result.answer?.next_level
     == if is_due { some(level_held(history.outcomes, @ticket.kind)) } else { none }
 
-  is_counted = history.add(@ticket, catches(pick, @round))
+  is_second_look = @showing != :first_look or history.has_used_both_looks(@ticket)
+  is_counted = history.add(@ticket, catches(pick, @round), is_second_look: is_second_look)
   next_level = if is_counted { some(level_held(history.outcomes, @ticket.kind)) } else { none }
-  Review { round: @round, answer: Answer { ticket: @ticket, pick, next_level } }
+  Review { round: @round, answer: Answer { ticket: @ticket, pick, is_second_look, next_level } }
 }
 
 fn catches(pick: StoneIndex, played: Round) -> Bool { pick == played.culprit }
 
 // `next_level` is where the answer left its kind. It's none if the answer wasn't counted, because
 // another tab had already given one.
-pub data Answer { ticket: Ticket, pick: StoneIndex, next_level: Level? }
+pub data Answer { ticket: Ticket, pick: StoneIndex, is_second_look: Bool, next_level: Level? }
 
 // A round that's shown as an example has no answer.
 pub type Review { pub readonly round: Frozen<Round>, pub readonly answer: Answer? = none }

@@ -13,15 +13,23 @@ const under_way = Record {
 test "a storm is dealt at its kind's level, and the record and the verdict agree on each pick" {
   var begun = copy under_way
   hunt = Hunt.next(edit begun)
-  again = hunt.second_look(edit begun) else panic("a storm has two looks")
+  is_second_look = each(false, true)
+  played = if is_second_look {
+    hunt.second_look(edit begun) else panic("a storm has two looks")
+  } else {
+    hunt
+  }
+
   expect hunt.round.violation.kind() == :wrong_angle and hunt.round.level == 5
   for pick in 0..9 {
     var history = copy begun
-    review = again.answer(pick, edit history)
+    review = played.answer(pick, edit history)
     is_caught = pick == hunt.round.culprit
     expect review.is_catch() == is_caught
-    expect history.outcomes[4..] == [Outcome { kind: :wrong_angle, level: 5, is_caught }]
-    expect review.answer?.next_level == (if is_caught { 7 } else { 4 })
+    expect history.outcomes[4..]
+      == [Outcome { kind: :wrong_angle, level: 5, is_caught, is_second_look }]
+    expect review.answer?.next_level
+      == (if not is_caught { 4 } else if is_second_look { 6 } else { 7 })
   }
 }
 
@@ -32,6 +40,19 @@ test "a second answer to a storm gets its own verdict, but isn't counted" {
   late = hunt.answer(hunt.round.culprit, edit history)
   expect late.is_catch() and late.answer?.next_level is none
   expect history.outcomes[4..].map(outcome => outcome.is_caught) == [false]
+}
+
+test "a tab that's been left behind goes by its own storm's looks, and not the next one's" {
+  var history = copy under_way
+  first = Hunt.next(edit history)
+  last = Hunt.next(edit history)
+  _ = last.answer(0, edit history)
+  expect first.answer(0, edit history).answer?.is_second_look == true
+
+  var restarted = Record { seed: 4, looks_used: 2 }
+  expect first.answer(0, edit restarted).answer?.is_second_look == false
+  restarted.looks_used = 1
+  expect last.answer(0, edit restarted).answer?.is_second_look == true
 }
 
 test "an example is never a catch" { expect not Review.example(1, :slow_fall).is_catch() }

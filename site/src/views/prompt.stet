@@ -66,6 +66,7 @@ view Verdict(review: Review) {
     <h2>"An example"</h2>
   } else if review.is_catch() {
     <h2 class="caught">"Caught it"</h2>
+    if review.answer?.is_second_look == true { <p class="remark">"It took a second look."</p> }
   } else {
     <h2 class="missed">"It got away"</h2>
   }
