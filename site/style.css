@@ -94,7 +94,7 @@ body:has(.hunting) :is(.toasts, .floating-panel, #notices) { visibility: hidden 
   flex-direction: column;
   justify-content: space-between;
   gap: 0.75rem;
-  min-height: 17.5rem;
+  min-height: 18rem;
   padding: 1.1rem 1.25rem 1.25rem;
   border: 1px solid var(--line);
   border-radius: 14px;
@@ -161,7 +161,7 @@ body:has(.hunting) :is(.toasts, .floating-panel, #notices) { visibility: hidden 
   .watch { order: 1; width: 100%; justify-content: space-between; font-size: 0.85rem }
   .dots { gap: 3px }
   .dots span { width: 9px; height: 9px }
-  .prompt { min-height: 14.5rem }
+  .prompt { min-height: 16.5rem }
 }
 
 /* On a phone that's held sideways, the header scrolls away and leaves its room to the stage. */

@@ -1,7 +1,8 @@
+import json
 import test_tabs { BrowserTab, css, open_tab, wait }
 import ./helpers {
   clock_of, culprit_number, heading, innocent_number, next_round, on_canvas, open_with, press_at,
-  saved_in, wait_for_freeze,
+  press_cheat, saved_in, wait_for_freeze,
 }
 import ./physics { position_at, storm_ticks }
 import ./record { Outcome, Record }
@@ -24,6 +25,7 @@ test "the first screen shows a citadel under a night sky, and says what to do" {
   expect tab.color_at(css("#scenery"), 5.0, 5.0).b < 100
   expect tab.color_at(css("#scenery"), middle.x, middle.y).b > 100
   expect heading(tab) == "One stone will cheat" and tab.is_focused("Begin the watch")
+  expect tab.has_text(css(".prompt"), "On a first look, a click before it cheats is a miss.")
 }
 
 test "naming the culprit when the storm has frozen is a catch" {
@@ -60,6 +62,63 @@ test "the stones that are painted are the round's, and the culprit can be caught
   expect not is_stone_at(tab, position_at(dealt.honest, clock))
   press_at(tab, position_at(dealt.false_flight(), clock))
   expect heading(tab) == "Caught it"
+}
+
+// This seed's first two storms are wrong angles, and the first one's cheating begins at 1.9
+// seconds.
+fn playing_for(time: Duration) -> BrowserTab {
+  tab = open_with(fresh)
+  tab.click("Begin the watch")
+  wait(time)
+  tab
+}
+
+test "a press on the cheat before it has cheated is too soon, and a miss like any other" {
+  set_time_limit(120s)
+  tab = playing_for(1500ms)
+  press_cheat(tab)
+  expect heading(tab) == "Too soon" and tab.has_text(css(".prompt"), "No stone had cheated yet.")
+  expect tab.count(css(".dots .miss")) == 1 and tab.count(css(".dots .hit")) == 0
+  expect tab.is_visible("Level 1 · caught 0 of 1")
+  wait(2s)
+  expect tab.value("Moment in the replay") != "0"
+
+  tab.click("Next storm")
+  wait_for_freeze()
+  tab.press("{culprit_number(next_round(saved_in(tab)))}")
+  expect heading(tab) == "Caught it" and tab.is_visible("Level 2 · caught 1 of 2")
+}
+
+test "an early press on empty sky does nothing, and one on an honest stone is too soon" {
+  (tab, dealt) = (playing_for(1500ms), next_round(fresh))
+  press_at(tab, Vector { x: 20.0, y: 200.0 })
+  expect heading(tab) == "Watch the hail" and saved_in(tab).outcomes.is_empty()
+  places = dealt.flights.map(flight => position_at(flight, clock_of(tab)))
+  honest = places.first_where(place => place.y > 20.0 and place != places[dealt.culprit])
+  press_at(tab, honest else panic("an honest stone is in sight"))
+  expect heading(tab) == "Too soon" and tab.is_visible("Level 1 · caught 0 of 1")
+}
+
+test "a press on the cheat just after it has cheated is a catch" {
+  tab = playing_for(2100ms)
+  press_cheat(tab)
+  expect heading(tab) == "Caught it" and tab.is_visible("Level 3 · caught 1 of 1")
+}
+
+test "the main button stays in its place, from the first screen to the longest verdicts" {
+  set_time_limit(120s)
+  (across, down) = each((1280, 800), (390, 660))
+  tab = open_with(fresh, width: across, height: down)
+  height = tab.bounding_box(css(".prompt")).height
+  tab.press("n")
+  wait(1500ms)
+  press_cheat(tab)
+  expect heading(tab) == "Too soon" and tab.bounding_box(css(".prompt")).height == height
+
+  tab.store(:local, "record", json.encode(Record { ..fresh, looks_used: 2 }))
+  tab.press("n")
+  tab.press("2")
+  expect heading(tab) == "Caught it" and tab.bounding_box(css(".prompt")).height == height
 }
 
 test "a press on nothing is no answer, and a second press on a stone isn't another" {

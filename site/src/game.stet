@@ -103,7 +103,8 @@ pub fn look_again() {
 
 pub fn accuse(pick: StoneIndex) {
   :hunt(hunt) = @stage else return
-  review = @saved.change(it => hunt.answer(pick, edit it))
+  picked_at = @clock
+  review = @saved.change(it => hunt.answer(pick, picked_at, edit it))
   is_catch = review.is_catch()
   begin_review(review)
   sound.announce(is_catch)

@@ -1,6 +1,6 @@
 import test_tabs { BrowserTab, TestColor, css }
 import ./camera { Camera }
-import ./helpers { finished_replay, stage_width }
+import ./helpers { finished_replay, next_round, stage_width }
 import ./level { Level }
 import ./picking
 import ./record { Outcome, Record }
@@ -8,10 +8,10 @@ import ./scene { Hunt }
 import ./storm { StoneIndex }
 import ./violation { Kind }
 
-fn answered(saved: Record, pick: StoneIndex) -> Review {
+fn answered(saved: Record, pick: StoneIndex, clock: F64 = 780.0) -> Review {
   var history = copy saved
   hunt = Hunt.next(edit history)
-  hunt.answer(pick, edit history)
+  hunt.answer(pick, clock, edit history)
 }
 
 fn at_end(review: Review, framing: Framing) -> Sheet {
@@ -19,9 +19,12 @@ fn at_end(review: Review, framing: Framing) -> Sheet {
 }
 
 // The storm's level is one below `level`, which every kind has just been missed at.
-fn expect_labelled(seed: u32, level: Level, pick: StoneIndex, widths: [Int]) {
-  outcomes = Kind.all.map(kind => Outcome { kind, level, is_caught: false })
-  review = answered(Record { seed, outcomes }, pick)
+fn after_misses(seed: u32, level: Level) -> Record {
+  Record { seed, outcomes: Kind.all.map(kind => Outcome { kind, level, is_caught: false }) }
+}
+
+fn expect_labelled(review: Review, widths: [Int]) {
+  pick = review.answer?.pick else panic("it was answered")
   picked = review.round.flights[pick][replay.last_tick(review.round)].position
   for pixels_wide in widths {
     for framing in [
@@ -54,12 +57,20 @@ test "when a replay ends, each thing has its label, and no label hides a stone o
   width: u8,
 ) {
   set_time_limit(120s)
-  expect_labelled(seed, level, pick, [288, 366, 288 + 4 * Int(width)])
+  expect_labelled(answered(after_misses(seed, level), pick), [288, 366, 288 + 4 * Int(width)])
+}
+
+test "a cheat that was picked too soon has room for both its labels" (seed: u32, level: Level) {
+  set_time_limit(120s)
+  saved = after_misses(seed, level)
+  review = answered(saved, next_round(saved).culprit, clock: 0.0)
+  expect not review.is_catch()
+  expect_labelled(review, [288, 366, 876])
 }
 
 test "on the narrowest stage, the note leaves room for the green ring's label and the pick" {
   (seed, level, pick) = each((4, 4, 2), (39002, 1, 6))
-  expect_labelled(u32(seed), Level(level), StoneIndex(pick), [288])
+  expect_labelled(answered(after_misses(u32(seed), Level(level)), StoneIndex(pick)), [288])
 }
 
 test "a ring has no label before it's drawn" {

@@ -65,10 +65,10 @@ pub fn Hunt.second_look(self, edit history: Record) -> Hunt? {
 }
 
 // Puts the answer in the record, unless that has moved on, and returns the review that tells of it.
-pub fn Hunt.answer(self, pick: StoneIndex, edit history: Record) -> Review {
+// `clock` is how many ticks of the storm had passed at the pick.
+pub fn Hunt.answer(self, pick: StoneIndex, clock: F64, edit history: Record) -> Review {
   claim identical(result.round, @round)
   claim result.answer is some(answer) and answer.pick == pick and answer.ticket == @ticket
-  claim result.is_catch() == (pick == @round.culprit)
 
   // It's a second look once both have been used, whichever tab used them.
   spec is_due = @ticket.seed == old history.seed and @ticket.number == old history.outcomes.size
@@ -78,6 +78,16 @@ pub fn Hunt.answer(self, pick: StoneIndex, edit history: Record) -> Review {
     or (is_due and old history.looks_used == 2)
     or (was_answered and (old history.outcomes)[@ticket.number].is_second_look)
   claim result.answer?.is_second_look == are_both_used
+
+  // Until then, a pick before the cheating begins is too soon. Any other is judged by its stone.
+  spec has_cheated = clock > F64(@round.violation.start)
+  claim (result.answer?.ruling == :too_soon) == not (are_both_used or has_cheated)
+  claim result.is_catch() == (pick == @round.culprit and (are_both_used or has_cheated))
+
+  // No level is gained on a first look while every stone has been honest.
+  claim if is_due and not are_both_used and clock <= F64(@round.violation.start) {
+    level_held(history.outcomes, @ticket.kind) == max(@round.level - 1, 1)
+  }
 
   // The record gets the storm that was played, and the verdict that the player is given.
   claim history.seed == old history.seed
@@ -102,16 +112,32 @@ pub fn Hunt.answer(self, pick: StoneIndex, edit history: Record) -> Review {
     == if is_due { some(level_held(history.outcomes, @ticket.kind)) } else { none }
 
   is_second_look = @showing != :first_look or history.has_used_both_looks(@ticket)
-  is_counted = history.add(@ticket, catches(pick, @round), is_second_look: is_second_look)
+  ruling = rule_on(pick, clock, @round, is_second_look)
+  is_counted = history.add(@ticket, ruling == :caught, is_second_look: is_second_look)
   next_level = if is_counted { some(level_held(history.outcomes, @ticket.kind)) } else { none }
-  Review { round: @round, answer: Answer { ticket: @ticket, pick, is_second_look, next_level } }
+  Review {
+    round: @round,
+    answer: Answer { ticket: @ticket, pick, ruling, is_second_look, next_level },
+  }
 }
 
-fn catches(pick: StoneIndex, played: Round) -> Bool { pick == played.culprit }
+pub type Ruling = caught | got_away | too_soon
+
+// At the tick `start` the cheat is still where it should be, since its false step is yet to come.
+fn rule_on(pick: StoneIndex, clock: F64, played: Round, is_second_look: Bool) -> Ruling {
+  if not (is_second_look or clock > F64(played.violation.start)) { return :too_soon }
+  if pick == played.culprit { :caught } else { :got_away }
+}
 
 // `next_level` is where the answer left its kind. It's none if the answer wasn't counted, because
 // another tab had already given one.
-pub data Answer { ticket: Ticket, pick: StoneIndex, is_second_look: Bool, next_level: Level? }
+pub data Answer {
+  ticket: Ticket,
+  pick: StoneIndex,
+  ruling: Ruling,
+  is_second_look: Bool,
+  next_level: Level?,
+}
 
 // A round that's shown as an example has no answer.
 pub type Review { pub readonly round: Frozen<Round>, pub readonly answer: Answer? = none }
@@ -123,7 +149,7 @@ pub fn Review.example(seed: Int, kind: Kind) -> Review {
   Review { round: Frozen.of(dealer.deal(seed, kind, 2)) }
 }
 
-pub fn Review.is_catch(self) -> Bool { @answer is some(answer) and catches(answer.pick, @round) }
+pub fn Review.is_catch(self) -> Bool { @answer?.ruling == :caught }
 
 // The lobby has honest hail, from which a player learns how the stones should move.
 pub type Scene = lobby(Frozen<Storm>) | hunt(Hunt) | review(Review)

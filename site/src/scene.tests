@@ -1,3 +1,5 @@
+import ./record { Looks }
+
 // With this seed the fifth storm leaves at a wrong angle, which was last caught at level 3. That's
 // neither its first storm nor the record's last.
 const under_way = Record {
@@ -9,6 +11,8 @@ const under_way = Record {
     Outcome { kind: :early_turn, level: 1, is_caught: true },
   ],
 }
+
+const freeze = 780.0
 
 test "a storm is dealt at its kind's level, and the record and the verdict agree on each pick" {
   var begun = copy under_way
@@ -23,7 +27,7 @@ test "a storm is dealt at its kind's level, and the record and the verdict agree
   expect hunt.round.violation.kind() == :wrong_angle and hunt.round.level == 5
   for pick in 0..9 {
     var history = copy begun
-    review = played.answer(pick, edit history)
+    review = played.answer(pick, freeze, edit history)
     is_caught = pick == hunt.round.culprit
     expect review.is_catch() == is_caught
     expect history.outcomes[4..]
@@ -33,11 +37,35 @@ test "a storm is dealt at its kind's level, and the record and the verdict agree
   }
 }
 
+test "until the cheating begins every pick is too soon, unless both looks are used" {
+  looks_used = each(1, 2)
+  var begun = copy under_way
+  hunt = Hunt.next(edit begun)
+  begun.looks_used = Looks(looks_used)
+  start = F64(hunt.round.violation.start)
+  for (clock, is_early) in [(0.0, true), (start - 0.5, true), (start, true), (start + 0.5, false)] {
+    for pick in 0..9 {
+      var history = copy begun
+      answer = hunt.answer(pick, clock, edit history).answer else panic("it was answered")
+      expect (answer.ruling, answer.next_level)
+        == if is_early and looks_used == 1 {
+          (:too_soon, 4)
+        } else if pick != hunt.round.culprit {
+          (:got_away, 4)
+        } else {
+          (:caught, if looks_used == 1 { 7 } else { 6 })
+        }
+
+      expect history.outcomes[4].is_caught == (answer.ruling == :caught)
+    }
+  }
+}
+
 test "a second answer to a storm gets its own verdict, but isn't counted" {
   var history = copy under_way
   hunt = Hunt.next(edit history)
-  _ = hunt.answer((hunt.round.culprit + 1) % 9, edit history)
-  late = hunt.answer(hunt.round.culprit, edit history)
+  _ = hunt.answer((hunt.round.culprit + 1) % 9, freeze, edit history)
+  late = hunt.answer(hunt.round.culprit, freeze, edit history)
   expect late.is_catch() and late.answer?.next_level is none
   expect history.outcomes[4..].map(outcome => outcome.is_caught) == [false]
 }
@@ -46,13 +74,13 @@ test "a tab that's been left behind goes by its own storm's looks, and not the n
   var history = copy under_way
   first = Hunt.next(edit history)
   last = Hunt.next(edit history)
-  _ = last.answer(0, edit history)
-  expect first.answer(0, edit history).answer?.is_second_look == true
+  _ = last.answer(0, freeze, edit history)
+  expect first.answer(0, freeze, edit history).answer?.is_second_look == true
 
   var restarted = Record { seed: 4, looks_used: 2 }
-  expect first.answer(0, edit restarted).answer?.is_second_look == false
+  expect first.answer(0, freeze, edit restarted).answer?.is_second_look == false
   restarted.looks_used = 1
-  expect last.answer(0, edit restarted).answer?.is_second_look == true
+  expect last.answer(0, freeze, edit restarted).answer?.is_second_look == true
 }
 
 test "an example is never a catch" { expect not Review.example(1, :slow_fall).is_catch() }

@@ -38,7 +38,10 @@ view Welcome() {
   <p>
     "Nine hailstones fall in each storm. Eight keep to the laws of motion, and one breaks them, once."
   </p>
-  <p>"Click the one that feels wrong. Each time you catch a kind of cheat, it gets subtler."</p>
+  <p>
+    "Click the one that feels wrong. On a first look, a click before it cheats is a miss. "
+    "Each kind of cheat gets subtler as you catch it."
+  </p>
 }
 
 view Instructions(hunt: Hunt) {
@@ -67,6 +70,9 @@ view Verdict(review: Review) {
   } else if review.is_catch() {
     <h2 class="caught">"Caught it"</h2>
     if review.answer?.is_second_look == true { <p class="remark">"It took a second look."</p> }
+  } else if review.answer?.ruling == :too_soon {
+    <h2 class="missed">"Too soon"</h2>
+    <p class="remark">"No stone had cheated yet. One did later."</p>
   } else {
     <h2 class="missed">"It got away"</h2>
   }
