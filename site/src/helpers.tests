@@ -25,6 +25,18 @@ pub fn next_round(saved: Record) -> Round {
   dealer.deal(ticket.round_seed(), ticket.kind, ticket.level)
 }
 
+// The record after these answers, which are in order for each kind. C is a catch on the first look,
+// S is one on the second, and M is a miss. It ends at a kind that has no answer left.
+pub fn after_answers(answers: [Text]) -> Record {
+  var saved = Record { seed: 11 }
+  loop {
+    ticket = saved.next_ticket()
+    given = saved.outcomes.count(outcome => outcome.kind == ticket.kind)
+    letter = answers[Int(ticket.kind)].bytes.get(given) else return saved
+    _ = saved.add(ticket, letter != 'M', is_second_look: letter == 'S')
+  }
+}
+
 pub fn wait_for_freeze() { wait(6700ms) }
 
 // How many ticks of a storm that's still falling have passed.
