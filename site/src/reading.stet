@@ -1,25 +1,60 @@
 // What the finished watches say about the player.
 import fields
+import ./finding { Finding, clear_lead }
 import ./level
-import ./record { Outcome, keenest, level_held }
+import ./points
+import ./record { Outcome, Record, level_held, storms_a_watch }
 import ./violation { Kind }
 import ./words
 
 // `subtlest` is the highest level at which the kind was caught.
-pub data Row { kind: Kind, level: Int, caught: Int, seen: Int, subtlest: Int? }
+pub data Row { kind: Kind, points: Int, level: Int, caught: Int, seen: Int, subtlest: Int? }
 pub Row is fields.Fields
 
-// A row for each kind, from the keenest sense to the dullest.
-pub fn rows(outcomes: [Outcome]) -> List<Row> {
-  Kind.all.map(kind => row_for(outcomes, kind)).sorted_by(row => -row.level)
+// Watches count from 1. `outcomes` are the answers in those that count.
+pub type Reading {
+  pub readonly first_watch: Int,
+  pub readonly last_watch: Int,
+  pub readonly outcomes: List<Outcome>,
+  pub readonly rows: List<Row>,
+  pub readonly finding: Finding,
 }
 
-fn row_for(outcomes: [Outcome], kind: Kind) -> Row {
-  seen = outcomes.filter(outcome => outcome.kind == kind)
+pub fn Reading.of(history: Record) -> Reading {
+  // The finding is made from the record's own points, and so are the rows.
+  spec watches = history.outcomes.size / 12
+  claim result.last_watch == watches and result.first_watch == max(watches - 7, 1)
+  claim result.finding
+    == finding.judge(Kind.all.map(kind => points.earned(history, kind)), min(watches, 8))
+  claim result.rows.size == 4 and every kind: Kind { result.rows.any(row => row.kind == kind) }
+  claim every row in result.rows { row.points == points.earned(history, row.kind) }
+
+  // The most points come first, and ties are in the usual order.
+  claim every at in 1..4 {
+    (above, below) = (result.rows[at - 1], result.rows[at])
+    above.points > below.points
+      or (above.points == below.points and Int(above.kind) < Int(below.kind))
+  }
+
+  outcomes = points.counted(history)
+  (last_watch, counted) = (history.outcomes.size / storms_a_watch, outcomes.size / storms_a_watch)
+  rows = Kind.all.map(kind => row_for(history, kind))
+  Reading {
+    first_watch: last_watch - counted + 1,
+    last_watch,
+    outcomes,
+    rows: rows.sorted_by(row => (-row.points, Int(row.kind))),
+    finding: finding.judge(rows.map(row => row.points), counted),
+  }
+}
+
+fn row_for(history: Record, kind: Kind) -> Row {
+  seen = points.counted(history).filter(outcome => outcome.kind == kind)
   caught = seen.filter(outcome => outcome.is_caught)
   Row {
     kind,
-    level: level_held(outcomes, kind),
+    points: points.earned(history, kind),
+    level: level_held(history.whole_watches(), kind),
     caught: caught.size,
     seen: seen.size,
     subtlest: caught.map(outcome => Int(outcome.level)).max(),
@@ -38,22 +73,40 @@ table noun(kind: Kind) -> Str {
   :slow_fall   => "a slow fall"
 }
 
-pub fn headline(outcomes: [Outcome]) -> Text {
-  if not outcomes.any(outcome => outcome.is_caught) { return "The hail has kept its secrets" }
-  match keenest(outcomes).map(noun)[..] {
-    [only] => "You feel {only} most keenly"
-    [first, second] => "You feel {first} and {second} most keenly"
-    [first, second, third] => "You feel {first}, {second} and {third} most keenly"
-    else => "You feel all four cheats alike"
+fn listed(kinds: [Kind]) -> Text {
+  nouns = kinds.map(noun)
+  if nouns.size < 2 { return nouns.join("") }
+  "{nouns[..nouns.size - 1].join(", ")} and {nouns[nouns.size - 1]}"
+}
+
+pub fn Reading.headline(self) -> Text {
+  match @finding {
+    :clear(keenest) => "You feel {listed(keenest)} most keenly"
+    :secrets => "The hail has kept its secrets"
+    :alike => "You feel all four cheats alike"
+    :hunch(_, 0) => "So far, all four are even"
+    :hunch(ahead, _) => "So far, {listed(ahead)} {if ahead.size == 1 { "is" } else { "are" }} ahead"
   }
 }
 
+// What goes under the headline of a hunch.
+pub fn Reading.caution(self) -> Text? {
+  :hunch(ahead, lead) = @finding else return none
+  standing = if lead == 0 {
+    "No kind is ahead"
+  } else {
+    "{if ahead.size == 1 { "It's" } else { "They're" }} ahead by {lead.with_noun("point", "points")}"
+  }
+
+  "This is only a hunch. {standing}, and a lead of {clear_lead} makes it clear."
+}
+
 // The reading as text to send to a friend.
-pub fn to_share(outcomes: [Outcome]) -> Text {
-  lines = rows(outcomes).map(row => {
+pub fn Reading.to_share(self) -> Text {
+  lines = @rows.map(row => {
     "{"▰".repeat(row.level)}{"▱".repeat(level.top_level - row.level)} {words.title(row.kind)}"
   })
 
-  caught = outcomes.count(outcome => outcome.is_caught)
-  "The Impossible Hailstone: I caught {caught} of {outcomes.size}.\n{lines.join("\n")}"
+  caught = @outcomes.count(outcome => outcome.is_caught)
+  "The Impossible Hailstone: I caught {caught} of {@outcomes.size}.\n{lines.join("\n")}"
 }

@@ -155,15 +155,3 @@ pub fn Record.watch_of(self, number: Size) -> [Outcome] {
 pub fn Record.whole_watches(self) -> [Outcome] {
   @outcomes[..@outcomes.size - @outcomes.size % storms_a_watch]
 }
-
-// The kinds that no other kind's level beats. There are several if they tie.
-pub fn keenest(outcomes: [Outcome]) -> List<Kind> {
-  claim every kind: Kind {
-    result.has(kind)
-      == every other: Kind { level_held(outcomes, other) <= level_held(outcomes, kind) }
-  }
-
-  Kind.all.filter(kind => {
-    Kind.all.all(other => level_held(outcomes, other) <= level_held(outcomes, kind))
-  })
-}

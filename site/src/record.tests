@@ -57,14 +57,6 @@ test "a watch that's under way isn't among the whole ones" {
   expect record.watch_of(40).is_empty()
 }
 
-test "the keenest sense is the one at the highest level, and a tie names them all" {
-  turn = Outcome { kind: :early_turn, level: 3, is_caught: true }
-  angle = Outcome { kind: :wrong_angle, level: 5, is_caught: false }
-  expect keenest([turn, angle]) == [Kind.early_turn]
-  expect keenest([turn, Outcome { ..angle, level: 6 }]) == [Kind.wrong_angle, :early_turn]
-  expect keenest([]).size == 4
-}
-
 test "a saved record reads back, unless it has a level that doesn't exist" {
   record = after(9, [true, false, true])
   expect json.try_decode<Record>(json.encode(record)) == record

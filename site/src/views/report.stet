@@ -5,26 +5,27 @@ import widgets/dialog
 import widgets/toasts
 import ../game
 import ../level { top_level }
-import ../reading { Row }
-import ../record { Outcome, storms_a_watch }
+import ../reading { Reading }
+import ../record { Outcome }
 import ../words
 import ./senses { Sketch }
 
 pub view Report() {
-  live outcomes: List<Outcome> = game.history.whole_watches()
-  live watches = (@outcomes.size / storms_a_watch).with_noun("watch", "watches")
+  live latest = Reading.of(game.history)
+  live watches = @latest.last_watch.with_noun("watch", "watches")
 
   <dialog.Dialog class="report" aria-label="Your reading" on.close={game.close_report()}>
     <p class="eyebrow">"Your reading, after {@watches}"</p>
-    <h2 tabindex="-1" autofocus>{reading.headline(@outcomes)}</h2>
+    <h2 tabindex="-1" autofocus>{@latest.headline()}</h2>
+    if @latest.caution() is some(caution) { <p class="caution">{caution}</p> }
     <p class="muted">
       "The higher a kind's level, the less it can stray before you notice. A lucky guess counts too, "
       "so give the levels a few watches to settle."
     </p>
-    <Findings outcomes={@outcomes}/>
+    <Details latest={@latest}/>
     <footer>
       <button class="ghost" on.click={game.close_report()}>"Close"</button>
-      <button on.click={await copy_reading(@outcomes)}>
+      <button on.click={await copy_reading(@latest)}>
         <Icon name={icons.clipboard}/>"Copy to share"
       </button>
       <button class="primary" on.click={game.next_storm()}>"Keep watching"</button>
@@ -32,15 +33,15 @@ pub view Report() {
   </dialog.Dialog>
 }
 
-fn copy_reading(outcomes: [Outcome]) {
-  if await Clipboard.write(reading.to_share(outcomes)) {
+fn copy_reading(latest: Reading) {
+  if await Clipboard.write(latest.to_share()) {
     toasts.show("Your reading is on the clipboard.", kind: :success)
   } else {
     toasts.show("This browser wouldn't copy it.", kind: :error)
   }
 }
 
-view Findings(outcomes: List<Outcome>) {
+view Details(latest: Reading) {
   live columns = [
     data_table.column("kind", "Cheat", sortable: false),
     data_table.column("level", "Level", sortable: false),
@@ -48,16 +49,16 @@ view Findings(outcomes: List<Outcome>) {
     data_table.column("subtlest", "Subtlest catch", sortable: false),
     data_table.column("seen", "Storm by storm", sortable: false),
   ]
-  live findings = data_table.table(reading.rows(outcomes), row => row.kind.name, @columns)
+  live details = data_table.table(latest.rows, row => row.kind.name, @columns)
 
-  <data_table.Table table={@findings} label="Your four senses">
+  <data_table.Table table={@details} label="Your four senses">
     view cell(row, field) {
       match field {
         "kind" => <span class="kind"><Sketch kind={row.kind}/>{words.title(row.kind)}</span>
         "level" => <strong class="level">"{row.level}"</strong>
         "caught" => "{row.caught} of {row.seen}"
         "subtlest" => "{row.subtlest_text()}"
-        else => <Staircase outcomes={outcomes.filter(outcome => outcome.kind == row.kind)}/>
+        else => <Staircase outcomes={latest.outcomes.filter(outcome => outcome.kind == row.kind)}/>
       }
     }
   </data_table.Table>

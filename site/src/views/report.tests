@@ -37,13 +37,15 @@ test "the twelfth storm leads to the reading, and from there to the next watch" 
   tab.click("See your reading")
 
   // That last catch was a wrong angle at level 5, which draws that kind level with early turns.
-  expect tab.is_visible("You feel a wrong angle and an early turn most keenly")
+  expect tab.is_visible("So far, a wrong angle and an early turn are ahead")
+  expect tab.texts(css(".caution"))
+    == ["This is only a hunch. They're ahead by 9 points, and a lead of 30 makes it clear."]
   tab.click("Keep watching")
   expect not tab.is_visible(role(:dialog)) and heading(tab) == "Watch the hail"
   expect tab.is_visible("Watch 2, storm 1 of 12") and tab.is_disabled("Your reading")
 }
 
-test "the reading ranks the kinds by level, and leaves out a watch that's under way" {
+test "the reading ranks the kinds by points, and leaves out a watch that's under way" {
   tab = open_with(played(17))
   tab.click("Your reading")
   expect tab.has_text(css(".eyebrow"), "after 1 watch")
