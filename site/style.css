@@ -133,14 +133,38 @@ body:has(.hunting) :is(.toasts, .floating-panel, #notices) { visibility: hidden 
 
 .keys { display: flex; justify-content: space-between; margin: 0; color: var(--muted-foreground); font-size: 0.85rem }
 
-.report { width: min(50rem, 100vw - 1.5rem); max-width: none }
+.report { width: min(54rem, 100vw - 1.5rem); max-width: none }
 .report .eyebrow { margin: 0; color: var(--lamp); font-size: 0.8rem; letter-spacing: 0.08em; text-transform: uppercase }
 .report h2 { margin: 0.3rem 0 0.5rem; font-size: 1.9rem; font-weight: 500; line-height: 1.15; outline: none }
 .report footer { display: flex; flex-wrap: wrap; justify-content: end; gap: 0.6rem; margin-top: 1.25rem }
 .report td { vertical-align: middle }
+.report :is(.kind, .subtlest) { white-space: normal }
 .report .kind { display: flex; align-items: center; gap: 0.6rem }
 .report .sketch { flex: none; width: 2.9rem }
 .report .level { color: var(--lamp); font-size: 1.25rem }
+.report .caution { margin: 0.4rem 0 0 }
+.report .scoring { margin: 0 0 0.75rem }
+
+/* The rows share their columns, so that every bar has the same start and the same scale. */
+.bars { display: grid; grid-template-columns: auto 1fr auto; gap: 0.5rem 0.9rem; margin: 1rem 0; padding: 0; list-style: none }
+.bars li { display: grid; grid-column: 1 / -1; grid-template-columns: subgrid; align-items: center; margin: 0 }
+.bars li > :last-child { color: var(--muted-foreground); text-align: end }
+.bars strong { color: var(--lamp); font-variant-numeric: tabular-nums }
+.bars .track { height: 0.8rem; overflow: hidden; border-radius: 4px; background: var(--secondary) }
+.bars .bar { display: block; height: 100%; background: var(--lamp) }
+
+/* A phone shows the longest headline and all four bars without scrolling. */
+@media (max-width: 30rem), (max-height: 30rem) {
+  .report { padding: 1rem }
+  .report h2 { font-size: 1.45rem }
+  .bars { row-gap: 0.3rem; margin-block: 0.7rem }
+}
+
+@media (max-width: 30rem) {
+  .bars li { row-gap: 0 }
+  .bars .name { grid-column: 1 / 3 }
+  .bars .track { grid-area: 2 / 1 / 3 / -1; height: 0.6rem }
+}
 
 .staircase { display: inline-block; vertical-align: middle; width: 7.5rem; fill: none }
 .staircase polyline { stroke: #5f8fd0; stroke-width: 1.5 }

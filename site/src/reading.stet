@@ -8,7 +8,16 @@ import ./violation { Kind }
 import ./words
 
 // `subtlest` is the highest level at which the kind was caught.
-pub data Row { kind: Kind, points: Int, level: Int, caught: Int, seen: Int, subtlest: Int? }
+pub data Row {
+  kind: Kind,
+  points: Int,
+  level: Int,
+  caught: Int,
+  caught_on_first_look: Int,
+  seen: Int,
+  subtlest: Int?,
+}
+
 pub Row is fields.Fields
 
 // Watches count from 1. `outcomes` are the answers in those that count.
@@ -56,8 +65,23 @@ fn row_for(history: Record, kind: Kind) -> Row {
     points: points.earned(history, kind),
     level: level_held(history.whole_watches(), kind),
     caught: caught.size,
+    caught_on_first_look: caught.count(outcome => not outcome.is_second_look),
     seen: seen.size,
     subtlest: caught.map(outcome => Int(outcome.level)).max(),
+  }
+}
+
+// How much of its bar a row fills. A full one would take the top level at every storm.
+pub fn Reading.fraction(self, row: Row) -> F64 {
+  most_seen = @rows.map(it => it.seen).max() else panic("there are four rows")
+  if most_seen == 0 { 0.0 } else { F64(row.points) / F64(level.top_level * most_seen) }
+}
+
+pub fn Reading.watches_text(self) -> Text {
+  match @last_watch - @first_watch {
+    0 => "watch {@last_watch}"
+    1 => "watches {@first_watch} and {@last_watch}"
+    else => "watches {@first_watch} to {@last_watch}"
   }
 }
 
@@ -101,12 +125,20 @@ pub fn Reading.caution(self) -> Text? {
   "This is only a hunch. {standing}, and a lead of {clear_lead} makes it clear."
 }
 
+// A bar in shared text is this many characters long.
+const blocks = 10
+
 // The reading as text to send to a friend.
 pub fn Reading.to_share(self) -> Text {
-  lines = @rows.map(row => {
-    "{"▰".repeat(row.level)}{"▱".repeat(level.top_level - row.level)} {words.title(row.kind)}"
-  })
-
+  var lines: List<Text> = ["The Impossible Hailstone: {@headline()}."]
+  if @caution() is some(caution) { lines.push(caution) }
   caught = @outcomes.count(outcome => outcome.is_caught)
-  "The Impossible Hailstone: I caught {caught} of {@outcomes.size}.\n{lines.join("\n")}"
+  lines.push("I caught {caught} of {@outcomes.size} in {@watches_text()}.")
+  for row in @rows {
+    full = (@fraction(row) * F64(blocks)).round().to_int() else panic("a fraction is a number")
+    bar = "▰".repeat(full) + "▱".repeat(blocks - full)
+    lines.push("{bar} {words.title(row.kind)}: {row.points} points")
+  }
+
+  lines.join("\n")
 }

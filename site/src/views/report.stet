@@ -5,6 +5,7 @@ import widgets/dialog
 import widgets/toasts
 import ../game
 import ../level { top_level }
+import ../points { most_watches }
 import ../reading { Reading }
 import ../record { Outcome }
 import ../words
@@ -18,9 +19,11 @@ pub view Report() {
     <p class="eyebrow">"Your reading, after {@watches}"</p>
     <h2 tabindex="-1" autofocus>{@latest.headline()}</h2>
     if @latest.caution() is some(caution) { <p class="caution">{caution}</p> }
-    <p class="muted">
-      "The higher a kind's level, the less it can stray before you notice. A lucky guess counts too, "
-      "so give the levels a few watches to settle."
+    <Bars latest={@latest}/>
+    <p class="scoring muted">
+      "Each answer earns its kind as many points as the level that it leaves that kind at, and "
+      "these are the points from {@latest.watches_text()}. Only the latest {most_watches} whole watches count. "
+      "The higher a kind's level, the less it can stray before you notice."
     </p>
     <Details latest={@latest}/>
     <footer>
@@ -41,11 +44,26 @@ fn copy_reading(latest: Reading) {
   }
 }
 
+view Bars(latest: Reading) {
+  <ol class="bars" aria-label="Points">
+    for row in latest.rows key row.kind {
+      <li>
+        <span class="name">{words.title(row.kind)}</span>
+        <span class="track" aria-hidden="true">
+          <span class="bar" style.width="{100.0 * latest.fraction(row)}%"></span>
+        </span>
+        <span><strong>"{row.points}"</strong>" points"</span>
+      </li>
+    }
+  </ol>
+}
+
 view Details(latest: Reading) {
   live columns = [
     data_table.column("kind", "Cheat", sortable: false),
     data_table.column("level", "Level", sortable: false),
     data_table.column("caught", "Caught", sortable: false),
+    data_table.column("caught_on_first_look", "On first look", sortable: false),
     data_table.column("subtlest", "Subtlest catch", sortable: false),
     data_table.column("seen", "Storm by storm", sortable: false),
   ]
@@ -57,7 +75,8 @@ view Details(latest: Reading) {
         "kind" => <span class="kind"><Sketch kind={row.kind}/>{words.title(row.kind)}</span>
         "level" => <strong class="level">"{row.level}"</strong>
         "caught" => "{row.caught} of {row.seen}"
-        "subtlest" => "{row.subtlest_text()}"
+        "caught_on_first_look" => "{row.caught_on_first_look}"
+        "subtlest" => <span class="subtlest">{row.subtlest_text()}</span>
         else => <Staircase outcomes={latest.outcomes.filter(outcome => outcome.kind == row.kind)}/>
       }
     }

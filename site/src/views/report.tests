@@ -1,5 +1,7 @@
-import test_tabs { BrowserTab, css, open_tab, role }
-import ../helpers { culprit_number, heading, next_round, open_with, saved_in, wait_for_freeze }
+import test_tabs { BrowserTab, css, open_tab, role, wait }
+import ../helpers {
+  after_answers, culprit_number, heading, next_round, open_with, saved_in, wait_for_freeze,
+}
 import ../record { Record }
 
 with test_tabs
@@ -55,7 +57,7 @@ test "the reading ranks the kinds by points, and leaves out a watch that's under
   expect column(tab, 3) == ["3 of 3", "2 of 3", "1 of 3", "0 of 3"]
 
   // Levels 5, 3 and 1 aim at gaps of 39.6, 62.7 and 99, and a stone is 18 wide.
-  expect column(tab, 4)
+  expect column(tab, 5)
     == ["About 2.2 stone widths", "About 3.5 stone widths", "About 5.5 stone widths", "None yet"]
   bounces = ".report tbody tr:nth-of-type(3)"
   expect tab.attribute(css("{bounces} .staircase polyline"), "points") == "6,41 60,33 114,37"
@@ -63,16 +65,99 @@ test "the reading ranks the kinds by points, and leaves out a watch that's under
   expect tab.count(css(".staircase .hit")) == 6
 }
 
+fn reading_after(answers: [Text], width: Int = 1280, height: Int = 800) -> BrowserTab {
+  tab = open_with(after_answers(answers), width: width, height: height)
+  tab.click("Your reading")
+  tab
+}
+
+test "the bars go by points on one scale, and the shared text says the same" {
+  tab = reading_after(["CCCCCM", "MCCMCM", "MMMMMM", "CCCCCC"], width: each(1280, 390))
+  expect tab.texts(css(".report h2")) == ["You feel a high rebound and a slow fall most keenly"]
+  expect tab.count(css(".caution")) == 0
+  expect tab.texts(css(".bars .name"))
+    == ["Falls too slowly", "Rebounds too high", "Leaves at a wrong angle", "Turns before contact"]
+  expect tab.texts(css(".bars strong")) == ["44", "43", "13", "6"]
+
+  // Six storms could earn 60.
+  track = tab.bounding_boxes(css(".bars .track"))[0]
+  for i, bar in tab.bounding_boxes(css(".bars .bar")) {
+    expect bar.x == track.x
+      and bar.width.is_near(track.width * [44.0, 43.0, 13.0, 6.0][i] / 60.0, 0.1)
+  }
+
+  tab.click("Copy to share")
+  expect tab.copied() == """
+    The Impossible Hailstone: You feel a high rebound and a slow fall most keenly.
+    I caught 14 of 24 in watches 1 and 2.
+    ▰▰▰▰▰▰▰▱▱▱ Falls too slowly: 44 points
+    ▰▰▰▰▰▰▰▱▱▱ Rebounds too high: 43 points
+    ▰▰▱▱▱▱▱▱▱▱ Leaves at a wrong angle: 13 points
+    ▰▱▱▱▱▱▱▱▱▱ Turns before contact: 6 points
+    """
+}
+
+test "a lead of 29 is shown as a hunch, and nothing in it says most keenly" {
+  tab = reading_after(["CCCCCC", "MCCMCC", "MMMMMM", "MMMMMM"])
+  expect tab.has_text(css(".report"), "This is only a hunch. It's ahead by 29 points")
+  expect not tab.has_text(css(".report"), "most keenly")
+}
+
+test "the reading says which watches count, and takes its details from those" {
+  perfect = "CCC".repeat(9)
+  tab = reading_after(["MMM" + "CCC".repeat(8), perfect, "S" + "C".repeat(24) + "SS", perfect])
+  expect tab.has_text(css(".eyebrow"), "after 9 watches")
+  expect tab.has_text(css(".scoring"), "the points from watches 2 to 9.")
+  expect tab.texts(css(".bars strong")) == ["239", "239", "238", "204"]
+  expect column(tab, 1)
+    == ["Leaves at a wrong angle", "Falls too slowly", "Turns before contact", "Rebounds too high"]
+  expect column(tab, 3) == List.filled(4, "24 of 24")
+  expect column(tab, 4) == ["24", "24", "22", "24"]
+  tab.click("Copy to share")
+  expect tab.copied()?.contains("I caught 96 of 96 in watches 2 to 9.") == true
+}
+
+test "the headline and all four bars fit a phone without scrolling" {
+  set_time_limit(120s)
+  answers = each(["CCC", "CMC", "MCC", "MMM"], ["CCS", "CCC", "CCC", "CCC"])
+  tab = reading_after(answers.map(it => Text(it)), width: 390, height: 660)
+  for (across, down) in [(390, 660), (320, 480), (844, 340), (568, 320)] {
+    tab.resize(across, down)
+    wait(500ms)
+    frame = tab.bounding_box(css(".report"))
+    expect frame.y >= 0.0 and frame.y + frame.height <= F64(down)
+    boxes = tab.bounding_boxes(css(".report h2, .bars li"))
+    expect boxes.size == 5 and not tab.overflows_horizontally(css(".report"))
+    for box in boxes {
+      expect frame.y <= box.y and box.y + box.height <= frame.y + frame.height
+    }
+  }
+}
+
+test "the details' last column is never cut off" {
+  set_time_limit(120s)
+  tab = reading_after(List.filled(4, "CCC".repeat(8)))
+  for across in 320..=1000 by 20 {
+    tab.resize(across, 800)
+    text = tab.bounding_box(css(".scoring"))
+    for box in tab.bounding_boxes(css(".staircase")) {
+      expect box.x + box.width <= text.x + text.width + 1.0
+    }
+  }
+}
+
 test "the reading can be copied, and closed" {
   tab = open_with(played(12))
   tab.click("Your reading")
   tab.click("Copy to share")
   expect tab.copied() == """
-    The Impossible Hailstone: I caught 6 of 12.
-    ▰▰▰▰▰▰▰▱▱▱ Turns before contact
-    ▰▰▰▰▱▱▱▱▱▱ Leaves at a wrong angle
-    ▰▱▱▱▱▱▱▱▱▱ Rebounds too high
-    ▰▱▱▱▱▱▱▱▱▱ Falls too slowly
+    The Impossible Hailstone: So far, an early turn is ahead.
+    This is only a hunch. It's ahead by 3 points, and a lead of 30 makes it clear.
+    I caught 6 of 12 in watch 1.
+    ▰▰▰▰▰▱▱▱▱▱ Turns before contact: 15 points
+    ▰▰▰▰▱▱▱▱▱▱ Leaves at a wrong angle: 12 points
+    ▰▰▱▱▱▱▱▱▱▱ Rebounds too high: 6 points
+    ▰▱▱▱▱▱▱▱▱▱ Falls too slowly: 3 points
     """
   tab.click("Close")
   expect not tab.is_visible(role(:dialog))
