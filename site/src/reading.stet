@@ -104,6 +104,8 @@ fn listed(kinds: [Kind]) -> Text {
 }
 
 pub fn Reading.headline(self) -> Text {
+  claim result.ends_with("most keenly") == (@finding is :clear(_))
+
   match @finding {
     :clear(keenest) => "You feel {listed(keenest)} most keenly"
     :secrets => "The hail has kept its secrets"
