@@ -66,7 +66,10 @@ the same headline, watches and points.
 ## Known limits
 
 - Chance can still give a clear reading to a player who's equal at all four kinds. In the owner's
-  trials that was about one time in six at worst. One blind guess in nine is right.
+  trials that was about one time in six at worst. It depends on how sharply a player's catches fall
+  off as the levels rise. Over eight watches, made-up equal players got one 8% of the time if they
+  caught 89% at level 3 and 22% at level 7, but 36% of the time if they caught 76% and 35%.
+- A page from before second looks were saved forgets which catches took one, if it saves the record.
 - If the browser can't save, play goes on, but a reload or another tab forgets the looks and the
   answers that weren't saved.
 - A browser has no lock on its storage, so two tabs that begin within a few milliseconds of each
@@ -113,21 +116,29 @@ dealer always finds a round in the end is only tested. So are the definitions th
 with the code: `step`, the search for the nearest ice, and the arithmetic of vectors, such as
 distance and turning.
 
-These are proved too, in record.stet, scene.stet, words.stet, picking.stet, sheet.stet, parting.stet
-and app.stet:
+These are proved too, in record.stet, scene.stet, points.stet, finding.stet, reading.stet,
+words.stet, picking.stet, sheet.stet, parting.stet and app.stet:
 
 - **A kind's level comes from that kind's latest storm,** by the staircase under How to play, and
-  starts at 1. An answer changes no other kind's level. The kinds which are called keenest are just
-  those at the highest level.
+  starts at 1. An answer changes no other kind's level, and a second look never climbs two.
 - **A storm is dealt at its ticket's kind and level,** and that level is the one that the record
   holds for the kind. A second look is at the same storm.
 - **The record gives a storm two looks.** Each is taken from the record as it's given, a storm that
   has had both is marked as frozen, and an answer gives the next storm two. Taking a look changes no
   answer. That starting over gives two is only tested.
-- **The record and the verdict agree.** An answer is a catch just when it picks the cheat. The
-  record gets that verdict, with the kind and level that were played, and the review has the level
-  that results. The record takes one answer for each storm, and a later one changes nothing.
+- **On a first look, no pick before the cheating begins is a catch.** Just those picks are too soon,
+  and any other is a catch just when it picks the cheat. It's a second look once both are used,
+  whichever tab used them.
+- **The record and the verdict agree.** The record gets the verdict, with the kind, the level and
+  the look that were played, and the review has the level that results. The record takes one answer
+  for each storm, and a later one changes nothing.
 - **A watch has three storms of each kind.**
+- **A kind's points are the sum that The reading describes.** The reading has each kind's own
+  points, most first and ties in the usual order, and the right first and last watch.
+- **A reading says "most keenly" only if it's clear,** and then each kind that it picks out is at
+  least 30 points ahead of every kind that it doesn't. It's the first of the four findings that
+  applies, and a hunch has the kinds with the most points and their true lead. Putting those kinds
+  and figures into words is only tested.
 - **Every stone has a number** at the freeze, and the numbers run from left to right.
 - **A press that lands on a stone picks a stone that it landed on,** whatever trails cross it.
 - **No label in a replay covers another or crosses the stage's edge.** One that had no room would
@@ -138,9 +149,9 @@ and app.stet:
 - **Only beginning a look, answering a storm, starting over and muting write to the browser's
   storage,** and the page starts over only after a yes in a dialog.
 
-These proofs stop at values. That the page hands them its saved record and the stone that was
-picked, and then saves and shows what they return, is only tested. So is that a storm which is
-marked as frozen doesn't play.
+These proofs stop at values. That the page hands them its saved record, the stone that was
+picked and the moment of the pick, and then saves and shows what they return, is only tested. So is
+that a storm which is marked as frozen doesn't play.
 
 ## What's only tested
 
@@ -152,6 +163,10 @@ marked as frozen doesn't play.
 - That the replay's paths are side by side, and in the picture, on stages from 288 pixels wide.
 - Which stone a press picks if it lands on none. That's the nearest within reach, and a moving
   stone's trail counts for 0.15 seconds.
+- That an older record keeps its levels and its next storm, and that seeds deal the rounds that they
+  always have.
+- The reading's details, its bars and its shared text, and that the headline and the bars fit a
+  phone from 320 by 480 pixels, or 568 by 320 on its side.
 - Everything on the page: where in the scene a press lands, what's painted on screens of each size,
   the words and figures in the verdict and the reading, and two tabs watching and answering the
   same storm.
@@ -167,10 +182,12 @@ storm should also wait if a pinch has moved the stage out of view, but that hasn
 
 In site/src, the rules have no vars or views. They build on each other in the order citadel,
 physics, storm, violation, referee, round and dealer. promises says what the claims on a round mean,
-record has the levels and the looks, and scene joins a round to the record. replay frames a replay,
-parting moves its honest path, and labels fills a sheet with its words. game.stet has the state,
-sight.stet asks where the stage is, paint/ draws on the canvases, and views/ has the markup.
+record has the levels and the looks, and scene joins a round to the record. points adds up the
+answers, finding judges the points, and reading puts that into rows and words. replay frames a
+replay, parting moves its honest path, and labels fills a sheet with its words. game.stet has the
+state, sight.stet asks where the stage is, paint/ draws on the canvases, and views/ has the markup.
 
 The page uses Stet's look, icons, dialog, toasts, tooltips, shortcuts and data_table. It leaves out
 extra/zoomable, which lets a person pan and pinch a finished picture. Here the page aims the camera
-itself, and paints again at each zoom so that the paths stay sharp.
+itself, and paints again at each zoom so that the paths stay sharp. Stet has no part for charts, so
+the reading's four bars are a plain list.
