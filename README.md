@@ -65,10 +65,10 @@ the same headline, watches and points.
 
 ## Known limits
 
-- Chance can still give a clear reading to a player who's equal at all four kinds. In the owner's
-  trials that was about one time in six at worst. It depends on how sharply a player's catches fall
-  off as the levels rise. Over eight watches, made-up equal players got one 8% of the time if they
-  caught 89% at level 3 and 22% at level 7, but 36% of the time if they caught 76% and 35%.
+- Chance can still give a clear reading to a player who's equal at all four kinds. It depends on how
+  sharply a player's catches fall off as the levels rise. Over eight watches, made-up equal players
+  got one 8% of the time if they caught 89% at level 3 and 22% at level 7, but 36% of the time if
+  they caught 76% and 35%.
 - A page from before second looks were saved forgets which catches took one, if it saves the record.
 - If the browser can't save, play goes on, but a reload or another tab forgets the looks and the
   answers that weren't saved.
