@@ -63,6 +63,23 @@ The points are four bars on one scale, most first and ties in the usual order. A
 points a storm. The details under them come from the watches that count, and "Copy to share" gives
 the same headline, watches and points.
 
+## Sending a storm to a friend
+
+- "Copy link" is there at the freeze and beside the verdict, but not for an example. It says whether
+  the link was copied, and leaves your record as it was.
+- The link opens a card, "A friend's storm", and "Watch it" plays the very same storm, at the level
+  that it was played at. Neither the card nor the link names the kind or the cheat.
+- A friend's storm is played as usual, with two looks and "Too soon", but it isn't counted and
+  nothing is saved of it. So opening the link again plays it afresh.
+- It waits while you look at examples. Once you go on with your own watch, the link leaves the
+  address, and a reload doesn't bring its storm back.
+- **A link to the storm that you've yet to answer is still your own storm,** in the browser that has
+  your record. Its card says so, it has just the looks that are left, and the answer counts.
+  Otherwise it could be watched any number of times, and its cheat be shown, before you answered it.
+  Once it's answered, the link plays it as a friend's.
+- If a link can't be read, as when it's been cut short or mistyped, the first screen says so, and
+  play goes on as usual.
+
 ## Known limits
 
 - Chance can still give a clear reading to a player who's equal at all four kinds. It depends on how
