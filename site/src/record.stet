@@ -4,6 +4,7 @@
 import json { Json }
 import random
 import ./level { Level, top_level }
+import ./link { Recipe, Seed }
 import ./violation { Kind }
 
 // A watch is a run of storms that has each kind equally often.
@@ -27,6 +28,10 @@ pub data Ticket { seed: u32, number: Size, kind: Kind, level: Level }
 pub fn Ticket.round_seed(self) -> Int {
   var rng = random.stream(@seed, 2 * @number)
   rng.below(Int.max_value())
+}
+
+pub fn Ticket.recipe(self) -> Recipe {
+  Recipe { seed: Seed(@round_seed()), kind: @kind, level: @level }
 }
 
 pub fn Record.next_ticket(self) -> Ticket {
@@ -54,6 +59,9 @@ fn kinds_in_watch(seed: u32, watch: Int) -> List<Kind> {
 pub fn Record.is_due(self, ticket: Ticket) -> Bool {
   ticket.seed == @seed and ticket.number == @outcomes.size
 }
+
+// The same, for a storm that has come by a link.
+pub fn Record.is_waiting_for(self, recipe: Recipe) -> Bool { @next_ticket().recipe() == recipe }
 
 pub fn Record.has_look_at(self, ticket: Ticket) -> Bool {
   @is_due(ticket) and @looks_used < looks_a_storm

@@ -2,6 +2,7 @@
 import ./citadel { Citadel }
 import ./dealer
 import ./level { Level }
+import ./link { Recipe }
 import ./physics { Flight }
 import ./record { Outcome, Record, Ticket, level_held }
 import ./round { Round }
@@ -11,13 +12,17 @@ import ./violation { Kind }
 // A storm whose looks have both been used comes back frozen.
 pub type Showing = first_look | last_look | frozen
 
-// A storm that's being played. Only this file can make one, or turn it into a review.
+// A storm that's being played. Only this file can make one, or turn it into a review. A friend's
+// storm has no ticket, and so no place in the record.
 pub type Hunt {
   pub readonly round: Frozen<Round>,
-  pub readonly ticket: Ticket,
+  pub readonly recipe: Recipe,
+  pub readonly ticket: Ticket?,
   pub readonly showing: Showing,
 }
-  claim @round.violation.kind() == @ticket.kind and @round.level == @ticket.level
+  claim identical(@round, Frozen.of(@recipe.round()))
+  claim @round.violation.kind() == @recipe.kind and @round.level == @recipe.level
+  claim if @ticket is some(ticket) { @recipe == ticket.recipe() }
 
 // The storm that comes next for the player with this record, which is charged for the look.
 pub fn Hunt.next(edit history: Record) -> Hunt {
@@ -33,7 +38,8 @@ pub fn Hunt.next(edit history: Record) -> Hunt {
   ticket = history.next_ticket()
   is_played = history.use_look(ticket)
   Hunt {
-    round: Frozen.of(dealer.deal(ticket.round_seed(), ticket.kind, ticket.level)),
+    round: Frozen.of(ticket.recipe().round()),
+    recipe: ticket.recipe(),
     ticket,
     showing: if not is_played {
       :frozen
@@ -45,38 +51,61 @@ pub fn Hunt.next(edit history: Record) -> Hunt {
   }
 }
 
+// A friend's storm. This is none if it's really the one that the player has yet to answer, which a
+// link mustn't give more looks at.
+pub fn Hunt.from_link(recipe: Recipe, history: Record) -> Hunt? {
+  claim (result is none) == (recipe == history.next_ticket().recipe())
+  claim if result is some(hunt) {
+    hunt.recipe == recipe and hunt.ticket is none and hunt.showing == :first_look
+  }
+
+  if history.is_waiting_for(recipe) { return none }
+  Hunt { round: Frozen.of(recipe.round()), recipe, ticket: none, showing: :first_look }
+}
+
 pub fn Hunt.has_second_look(self, history: Record) -> Bool {
-  @showing == :first_look and history.has_look_at(@ticket)
+  if @ticket is some(ticket) and not history.has_look_at(ticket) { return false }
+  @showing == :first_look
 }
 
 // This is none if the look has been used, here or in another tab, or if the record has moved on.
 pub fn Hunt.second_look(self, edit history: Record) -> Hunt? {
-  claim if result is some(again) {
-    identical(again.round, @round) and again.ticket == @ticket and again.showing == :last_look
+  claim if result is some(again) { identical(again, Hunt { ..self, showing: :last_look }) }
+
+  claim if @ticket is some(ticket) {
+    is_due = ticket.seed == old history.seed and ticket.number == old history.outcomes.size
+    (result is not none) == (@showing == :first_look and is_due and old history.looks_used < 2)
+      and history.looks_used == old history.looks_used + (if result is none { 0 } else { 1 })
   }
 
-  spec is_due = @ticket.seed == old history.seed and @ticket.number == old history.outcomes.size
-  claim (result is not none) == (@showing == :first_look and is_due and old history.looks_used < 2)
-  claim history.looks_used == old history.looks_used + (if result is none { 0 } else { 1 })
   claim history.seed == old history.seed and history.outcomes == old history.outcomes
 
-  if @showing != :first_look or not history.use_look(@ticket) { return none }
+  // A friend's storm has its two looks whatever the record holds, and takes none from it.
+  claim if @ticket is none {
+    (result is not none) == (@showing == :first_look) and identical(history, old history)
+  }
+
+  if @showing != :first_look { return none }
+  if @ticket is some(ticket) and not history.use_look(ticket) { return none }
   Hunt { ..self, showing: :last_look }
 }
 
-// Puts the answer in the record, unless that has moved on, and returns the review that tells of it.
-// `clock` is how many ticks of the storm had passed at the pick.
+// Puts the answer in the record, unless that has moved on or the storm is a friend's, and returns
+// the review that tells of it. `clock` is how many ticks of the storm had passed at the pick.
 pub fn Hunt.answer(self, pick: StoneIndex, clock: F64, edit history: Record) -> Review {
   claim identical(result.round, @round)
   claim result.answer is some(answer) and answer.pick == pick and answer.ticket == @ticket
+  claim result.answer?.recipe == @recipe
 
   // It's a second look once both have been used, whichever tab used them.
-  spec is_due = @ticket.seed == old history.seed and @ticket.number == old history.outcomes.size
-  spec was_answered =
-    @ticket.seed == old history.seed and @ticket.number < old history.outcomes.size
+  spec is_of_record = @ticket?.seed == old history.seed
+  spec is_due = is_of_record and @ticket?.number == old history.outcomes.size
+  spec was_answered_on_second_look = is_of_record
+    and @ticket is some(own)
+    and (old history.outcomes).get(own.number)?.is_second_look == true
   spec are_both_used = @showing != :first_look
     or (is_due and old history.looks_used == 2)
-    or (was_answered and (old history.outcomes)[@ticket.number].is_second_look)
+    or was_answered_on_second_look
   claim result.answer?.is_second_look == are_both_used
 
   // Until then, a pick before the cheating begins is too soon. Any other is judged by its stone.
@@ -86,7 +115,7 @@ pub fn Hunt.answer(self, pick: StoneIndex, clock: F64, edit history: Record) -> 
 
   // No level is gained on a first look while every stone has been honest.
   claim if is_due and not are_both_used and clock <= F64(@round.violation.start) {
-    level_held(history.outcomes, @ticket.kind) == max(@round.level - 1, 1)
+    level_held(history.outcomes, @recipe.kind) == max(@round.level - 1, 1)
   }
 
   // The record gets the storm that was played, and the verdict that the player is given.
@@ -107,17 +136,22 @@ pub fn Hunt.answer(self, pick: StoneIndex, clock: F64, edit history: Record) -> 
 
   claim if is_due { history.looks_used == 0 }
 
+  // A friend's storm changes no answer, and so no level and no reading.
+  claim if @ticket is none { identical(history, old history) }
+
   // The player is told the level that the kind is now at, or else that the answer wasn't counted.
   claim result.answer?.next_level
-    == if is_due { some(level_held(history.outcomes, @ticket.kind)) } else { none }
+    == if is_due { some(level_held(history.outcomes, @recipe.kind)) } else { none }
 
-  is_second_look = @showing != :first_look or history.has_used_both_looks(@ticket)
+  is_second_look =
+    @showing != :first_look or (@ticket is some(ticket) and history.has_used_both_looks(ticket))
   ruling = rule_on(pick, clock, @round, is_second_look)
-  is_counted = history.add(@ticket, ruling == :caught, is_second_look: is_second_look)
-  next_level = if is_counted { some(level_held(history.outcomes, @ticket.kind)) } else { none }
+  is_counted = @ticket is some(ticket)
+    and history.add(ticket, ruling == :caught, is_second_look: is_second_look)
+  next_level = if is_counted { some(level_held(history.outcomes, @recipe.kind)) } else { none }
   Review {
     round: @round,
-    answer: Answer { ticket: @ticket, pick, ruling, is_second_look, next_level },
+    answer: Answer { recipe: @recipe, ticket: @ticket, pick, ruling, is_second_look, next_level },
   }
 }
 
@@ -130,9 +164,10 @@ fn rule_on(pick: StoneIndex, clock: F64, played: Round, is_second_look: Bool) ->
 }
 
 // `next_level` is where the answer left its kind. It's none if the answer wasn't counted, because
-// another tab had already given one.
+// another tab had already given one, or because the storm was a friend's and so had no ticket.
 pub data Answer {
-  ticket: Ticket,
+  recipe: Recipe,
+  ticket: Ticket?,
   pick: StoneIndex,
   ruling: Ruling,
   is_second_look: Bool,
@@ -141,6 +176,7 @@ pub data Answer {
 
 // A round that's shown as an example has no answer.
 pub type Review { pub readonly round: Frozen<Round>, pub readonly answer: Answer? = none }
+  claim if @answer is some(answer) { identical(@round, Frozen.of(answer.recipe.round())) }
 
 // Examples are dealt at an easy level.
 pub fn Review.example(seed: Int, kind: Kind) -> Review {

@@ -84,3 +84,41 @@ test "a tab that's been left behind goes by its own storm's looks, and not the n
 }
 
 test "an example is never a catch" { expect not Review.example(1, :slow_fall).is_catch() }
+
+test "a storm's code deals that very storm to a friend, whatever their own levels" {
+  var history = copy under_way
+  sent = Hunt.next(edit history)
+  recipe = Recipe.from_code(sent.recipe.code()) else panic("a code reads back")
+  received = Hunt.from_link(recipe, Record { seed: 4 }) else panic("it's a friend's")
+  expect received.round == sent.round and received.round.level == 5
+}
+
+const friends = Recipe { seed: 7, kind: :wrong_angle, level: 3 }
+
+test "a friend's storm has two looks of its own, and leaves the record as it was" {
+  before = Record { ..under_way, looks_used: Looks(each(0, 1, 2)) }
+  var history = copy before
+  first = Hunt.from_link(friends, history) else panic("it's a friend's")
+  expect first.has_second_look(history)
+  last = first.second_look(edit history) else panic("a storm has two looks")
+  expect not last.has_second_look(history) and last.second_look(edit history) is none
+
+  (cheat, honest) = (first.round.culprit, StoneIndex((first.round.culprit + 1) % 9))
+  expect first.answer(cheat, 0.0, edit history).answer?.ruling == :too_soon
+  expect first.answer(honest, freeze, edit history).answer?.ruling == :got_away
+  for (hunt, clock, is_second_look) in [(first, freeze, false), (last, 0.0, true)] {
+    answer = hunt.answer(cheat, clock, edit history).answer else panic("it was answered")
+    expect answer.ruling == :caught and answer.is_second_look == is_second_look
+    expect answer.next_level is none
+  }
+
+  expect history == before
+}
+
+test "a link to the player's own storm is a friend's only once they've answered it" {
+  var history = copy under_way
+  own = Hunt.next(edit history)
+  expect Hunt.from_link(own.recipe, history) is none
+  _ = own.answer(0, freeze, edit history)
+  expect Hunt.from_link(own.recipe, history)?.round == own.round
+}

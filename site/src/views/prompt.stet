@@ -48,7 +48,7 @@ view Instructions(hunt: Hunt) {
   if game.is_frozen {
     <h2>"Which one cheated?"</h2>
     <p>"Click it, or press its number. If you aren't sure, go with your gut."</p>
-    if not game.history.is_due(hunt.ticket) {
+    if hunt.ticket is some(ticket) and not game.history.is_due(ticket) {
       <p class="remark">"Your record has moved on in another tab."</p>
     } else if not game.can_look_again {
       <p class="remark">"Both looks at this storm are used."</p>
@@ -80,7 +80,7 @@ view Verdict(review: Review) {
   if review.answer is some(answer) {
     <p class="consequence muted">
       if answer.next_level is some(next) {
-        {words.level_change(answer.ticket.level, next)}
+        {words.level_change(answer.recipe.level, next)}
       } else {
         "Your record has moved on in another tab, so this storm isn't counted."
       }
