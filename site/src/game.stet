@@ -1,8 +1,10 @@
 // The state of the game, and all that changes it.
 import random
 import storage
+import ./address
 import ./camera { Camera }
 import ./clatter
+import ./link { Recipe }
 import ./physics { storm_ticks, ticks_a_second }
 import ./picking
 import ./record { Record, storms_a_watch }
@@ -25,6 +27,13 @@ var first_seed = new_seed()
 live saved = storage.slot("record", Record { seed: @first_seed })
 pub live history = @saved.value
 pub live is_record_unreadable = @saved.is_unreadable
+
+// The code in the link that opened the page. It's forgotten once any storm begins.
+var link_code = address.code()
+live linked = if @link_code is some(code) { Recipe.from_code(code) } else { none }
+pub live is_link_unreadable = @link_code is not none and @linked is none
+pub live is_link_own = @linked is some(recipe) and @history.is_waiting_for(recipe)
+pub live is_link_friends = @linked is not none and not @is_link_own
 
 pub var stage = new_lobby()
 
@@ -49,6 +58,10 @@ pub live framing = @near.approached(@far, @closeness)
 pub live resting_framing = if @is_close_up { @near } else { @far }
 
 pub live is_hunting = @stage is :hunt(_)
+
+pub live is_friends_verdict =
+  @stage is :review(review) and review.answer is some(answer) and answer.ticket is none
+
 pub live is_frozen = @is_hunting and @clock >= freeze
 pub live can_look_again = @is_frozen and @stage is :hunt(hunt) and hunt.has_second_look(@history)
 
@@ -92,19 +105,37 @@ pub fn next_storm() {
   if @is_hunting { return }
   hunt = @saved.change(it => Hunt.next(edit it))
   from = if hunt.showing == :frozen { freeze } else { 0.0 }
+  @link_code = none
+  address.drop_code()
   show(:hunt(hunt), from)
+}
+
+fn watch_link() {
+  recipe = @linked else return
+  hunt = Hunt.from_link(recipe, @history) else return
+  @link_code = none
+  show(:hunt(hunt), 0.0)
+}
+
+// A friend's storm is played against a copy of the record, so that nothing at all is saved.
+fn with_record<R: Owned>(hunt: Hunt, play: pure fn(edit Record) -> R) -> R {
+  claim if hunt.ticket is none { Storage.set never called }
+
+  if hunt.ticket is not none { return @saved.change(play) }
+  var unsaved = copy @history
+  play(edit unsaved)
 }
 
 pub fn look_again() {
   if not @can_look_again { return }
   :hunt(hunt) = @stage else return
-  if @saved.change(it => hunt.second_look(edit it)) is some(again) { show(:hunt(again), 0.0) }
+  if with_record(hunt, it => hunt.second_look(edit it)) is some(again) { show(:hunt(again), 0.0) }
 }
 
 pub fn accuse(pick: StoneIndex) {
   :hunt(hunt) = @stage else return
   picked_at = @clock
-  review = @saved.change(it => hunt.answer(pick, picked_at, edit it))
+  review = with_record(hunt, it => hunt.answer(pick, picked_at, edit it))
   is_catch = review.is_catch()
   begin_review(review)
   sound.announce(is_catch)
@@ -146,7 +177,13 @@ pub fn close_report() { @is_report_open = false }
 
 // What the main button does.
 pub fn go_on() {
-  if @has_ended_watch { open_report() } else { next_storm() }
+  if @has_ended_watch {
+    open_report()
+  } else if @is_link_friends {
+    watch_link()
+  } else {
+    next_storm()
+  }
 }
 
 pub fn start_over() {

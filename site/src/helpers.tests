@@ -16,6 +16,15 @@ pub fn open_with(saved: Record, width: Int = 1280, height: Int = 800) -> Browser
   tab
 }
 
+// Opens an address in another browser, which has this record, or else nothing saved.
+pub fn open_link(address: Str, saved: Record? = none, browser: Str = "friend") -> BrowserTab {
+  tab = open_blank_tab(browser: browser)
+  tab.set_frame_rate(20)
+  if saved is some(record) { tab.store(:local, "record", json.encode(record)) }
+  tab.visit(address)
+  tab
+}
+
 pub fn saved_in(tab: BrowserTab) -> Record {
   json.try_decode<Record>(tab.stored(:local, "record") else "") else panic("no record is saved")
 }

@@ -27,6 +27,8 @@ pub view Controls() {
         first={replay.first_tick(review.round)}
         last={replay.last_tick(review.round)}
       />
+    } else if game.is_link_friends {
+      <p class="muted">"Your friend's storm hasn't begun. Every stone in this one is honest."</p>
     } else {
       <p class="muted">"Every stone in this storm is honest. Get a feel for how they move."</p>
     }

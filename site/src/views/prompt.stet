@@ -7,6 +7,8 @@ pub view Prompt() {
   <section class="prompt">
     <div role="status">
       match game.stage {
+        :lobby(_) if game.is_link_friends => <Invitation/>
+        :lobby(_) if game.is_link_own => <OwnLink/>
         :lobby(_) => <Welcome/>
         :hunt(hunt) => <Instructions hunt={hunt}/>
         :review(review) => <Verdict review={review}/>
@@ -17,7 +19,11 @@ pub view Prompt() {
         <button class="primary" autofocus on.click={game.go_on()}>
           if game.has_ended_watch {
             "See your reading"
-          } else if game.history.outcomes.is_empty() {
+          } else if game.is_link_friends {
+            if game.stage is :lobby(_) { "Watch it" } else { "Watch your friend's storm" }
+          } else if game.is_link_own {
+            "Go back to your storm"
+          } else if game.history.outcomes.is_empty() and not game.is_friends_verdict {
             "Begin the watch"
           } else {
             "Next storm"
@@ -32,9 +38,7 @@ pub view Prompt() {
 
 view Welcome() {
   <h2>"One stone will cheat"</h2>
-  if game.is_record_unreadable {
-    <p class="remark">"Your saved record couldn't be read, so play starts afresh."</p>
-  }
+  <Unreadable/>
   <p>
     "Nine hailstones fall in each storm. Eight keep to the laws of motion, and one breaks them, once."
   </p>
@@ -42,6 +46,34 @@ view Welcome() {
     "Click the one that feels wrong. On a first look, a click before it cheats is a miss. "
     "Each kind of cheat gets subtler as you catch it."
   </p>
+}
+
+view Invitation() {
+  <h2>"A friend's storm"</h2>
+  <Unreadable/>
+  <p>"Nine hailstones will fall. Eight keep to the laws of motion, and one breaks them, once."</p>
+  <p>
+    "Click the one that feels wrong. On a first look, a click before it cheats is a miss. "
+    "This storm won't count toward your record."
+  </p>
+}
+
+view OwnLink() {
+  <h2>"Your own storm"</h2>
+  <p>
+    "This link is to the storm that you've yet to answer. Here it has just the looks that are left, "
+    "and your answer counts."
+  </p>
+  <p>"A friend who opens the link gets the same storm, with two looks of their own."</p>
+}
+
+view Unreadable() {
+  if game.is_link_unreadable {
+    <p class="remark">"That link couldn't be read, so play goes on as usual."</p>
+  }
+  if game.is_record_unreadable {
+    <p class="remark">"Your saved record couldn't be read, so play starts afresh."</p>
+  }
 }
 
 view Instructions(hunt: Hunt) {
@@ -81,6 +113,8 @@ view Verdict(review: Review) {
     <p class="consequence muted">
       if answer.next_level is some(next) {
         {words.level_change(answer.recipe.level, next)}
+      } else if answer.ticket is none {
+        "This was a friend's storm, at level {answer.recipe.level}, and isn't counted."
       } else {
         "Your record has moved on in another tab, so this storm isn't counted."
       }

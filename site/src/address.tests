@@ -1,0 +1,131 @@
+import json
+import test_tabs { BrowserTab, css, wait }
+import ./helpers {
+  after_answers, clock_of, heading, next_round, open_link, open_with, press_at, saved_in,
+  wait_for_freeze,
+}
+import ./physics { position_at }
+import ./record { Record }
+
+with test_tabs
+
+// Its first two storms are wrong angles. The first one's cheat wears 2, and begins at 1.9 seconds.
+const fresh = Record { seed: 11 }
+
+const last_look = "This is your last look at this storm."
+const bad_link = "That link couldn't be read, so play goes on as usual."
+
+fn link_to_next(saved: Record) -> Text { "/?storm={saved.next_ticket().recipe().code()}" }
+
+test "a friend's storm can be too soon or take a second look, and each opening plays it afresh" {
+  set_time_limit(120s)
+  tab = open_link(link_to_next(fresh))
+  expect heading(tab) == "A friend's storm" and tab.is_focused("Watch it")
+  tab.click("Watch it")
+  wait(1500ms)
+  press_at(tab, position_at(next_round(fresh).false_flight(), clock_of(tab)))
+  expect heading(tab) == "Too soon"
+  wait(2s)
+  expect tab.value("Moment in the replay") != "0"
+
+  tab.visit(link_to_next(fresh))
+  tab.click("Watch it")
+  wait_for_freeze()
+  expect tab.count(css(".remark")) == 0
+  tab.click("Watch once more")
+  expect tab.is_visible(last_look)
+  wait_for_freeze()
+  expect not tab.is_visible("Watch once more")
+  tab.press("r")
+  tab.press("2")
+  expect heading(tab) == "Caught it" and tab.is_visible("It took a second look.")
+  expect tab.stored_keys(:local).is_empty() and tab.stored_keys(:session).is_empty()
+}
+
+test "a friend's storm leaves the record alone, and then the player's own watch goes on" {
+  set_time_limit(120s)
+  own = Record { seed: 4, looks_used: 1 }
+  tab = open_link(link_to_next(after_answers(["", "C", "", ""])), saved: own)
+  tab.press("n")
+  wait_for_freeze()
+  tab.click("Watch once more")
+  wait_for_freeze()
+  tab.press("1")
+  expect heading(tab) == "It got away"
+  expect tab.is_visible("This was a friend's storm, at level 3, and isn't counted.")
+  expect tab.stored(:local, "record") == json.encode(own)
+
+  tab.click("Next storm")
+  expect tab.is_visible(last_look)
+  wait_for_freeze()
+  tab.press("9")
+  expect heading(tab) == "Caught it" and tab.has_text(css(".account"), "It fell too slowly")
+  tab.reload()
+  expect heading(tab) == "One stone will cheat" and tab.address() == "/"
+}
+
+test "the card is the same for every storm, and the storm waits while an example is shown" {
+  cards = [fresh, Record { seed: 4 }].map(saved => open_link(link_to_next(saved)).screen())
+  expect cards[0].lines()[1..] == cards[1].lines()[1..]
+
+  tab = open_link(link_to_next(fresh))
+  tab.click("Show an example: Falls too slowly")
+  tab.click("Watch your friend's storm")
+  expect heading(tab) == "Watch the hail" and tab.stored(:local, "record") is none
+}
+
+test "a link that can't be read says so, and the player's own storm comes next" {
+  set_time_limit(120s)
+  own = after_answers(["", "C", "", ""])
+  tab = open_link(each("/?storm=nonsense", "/?storm=", "/?storm=%ff%"), saved: own)
+  expect heading(tab) == "One stone will cheat" and tab.is_visible(bad_link)
+  tab.click("Next storm")
+  expect heading(tab) == "Watch the hail" and saved_in(tab) == Record { ..own, looks_used: 1 }
+  tab.reload()
+  expect heading(tab) == "One stone will cheat" and not tab.is_visible(bad_link)
+}
+
+test "a friend's storm says that a record is unreadable, and doesn't save over it" {
+  tab = open_link("/")
+  tab.store(:local, "record", "torn")
+  tab.visit(link_to_next(fresh))
+  expect tab.is_visible("Your saved record couldn't be read, so play starts afresh.")
+  tab.click("Watch it")
+  wait_for_freeze()
+  tab.press("2")
+  expect heading(tab) == "Caught it" and tab.stored(:local, "record") == "torn"
+}
+
+test "a link gives no more looks at the player's own storm, until they've answered it" {
+  set_time_limit(120s)
+  tab = open_link(link_to_next(fresh), saved: Record { ..fresh, looks_used: 1 })
+  other = open_link(link_to_next(fresh))
+  expect heading(tab) == "Your own storm" and heading(other) == "Your own storm"
+  tab.click("Go back to your storm")
+  expect tab.is_visible(last_look)
+  tab.visit(link_to_next(fresh))
+  tab.press("n")
+  expect heading(tab) == "Which one cheated?"
+  tab.press("2")
+  expect tab.is_visible("This kind goes up to level 2, where it's subtler.")
+
+  expect heading(other) == "A friend's storm"
+  other.click("Watch it")
+  expect heading(other) == "Watch the hail" and saved_in(other).looks_used == 0
+}
+
+test "a friend's storm and the player's own, in two tabs at once, leave each other alone" {
+  set_time_limit(120s)
+  own = open_with(Record { seed: 4 })
+  friends = open_link(link_to_next(fresh), browser: "tab")
+  friends.click("Watch it")
+  own.click("Begin the watch")
+  wait_for_freeze()
+  own.press("9")
+  answered = saved_in(own)
+  friends.click("Watch once more")
+  wait_for_freeze()
+  friends.press("2")
+  expect heading(friends) == "Caught it" and saved_in(own) == answered
+  expect answered.outcomes.map(it => it.is_caught and not it.is_second_look) == [true]
+}
