@@ -93,8 +93,8 @@ body:has(.hunting) :is(.toasts, .floating-panel, #notices) { visibility: hidden 
   display: flex;
   flex-direction: column;
   justify-content: space-between;
-  gap: 0.75rem;
-  min-height: 18rem;
+  gap: 1.25rem;
+  min-height: 19.5rem;
   padding: 1.1rem 1.25rem 1.25rem;
   border: 1px solid var(--line);
   border-radius: 14px;
@@ -104,8 +104,12 @@ body:has(.hunting) :is(.toasts, .floating-panel, #notices) { visibility: hidden 
 .prompt h2 { margin: 0; font-size: 1.6rem; font-weight: 500 }
 .prompt p { margin: 0.55rem 0 0; line-height: 1.45 }
 .prompt .remark { color: var(--lamp) }
-.prompt footer { display: flex; gap: 0.6rem }
-.prompt footer button { flex: 1; height: 2.75rem; font-size: 1rem }
+.prompt footer { position: relative; display: flex; justify-content: end; gap: 0.6rem }
+.prompt footer button { flex: 1; height: 2.75rem; padding-inline: 0.5rem; font-size: 1rem }
+.prompt footer .copy { flex: 0 1 7rem }
+
+/* Whether the link was copied is said in the gap above the buttons, so that they don't move. */
+.prompt footer small { position: absolute; right: 0; bottom: 100%; font-size: 0.85rem; line-height: 1.25rem }
 
 .watch { display: flex; align-items: center; gap: 0.75rem; color: var(--muted-foreground); white-space: nowrap }
 .dots { display: flex; gap: 5px }
@@ -185,7 +189,10 @@ body:has(.hunting) :is(.toasts, .floating-panel, #notices) { visibility: hidden 
   .watch { order: 1; width: 100%; justify-content: space-between; font-size: 0.85rem }
   .dots { gap: 3px }
   .dots span { width: 9px; height: 9px }
-  .prompt { min-height: 16.5rem }
+
+  /* The longest verdict leaves the buttons in a window of 390 by 660. */
+  .prompt { min-height: 16.5rem; padding-block: 0.7rem 1rem }
+  .prompt p { margin-top: 0.35rem; line-height: 1.35 }
 }
 
 /* On a phone that's held sideways, the header scrolls away and leaves its room to the stage. */
@@ -193,4 +200,5 @@ body:has(.hunting) :is(.toasts, .floating-panel, #notices) { visibility: hidden 
   .game { --side: 18rem; --stage-width: max(18rem, (100dvh - 4.25rem) * 4 / 3) }
   .game > header { min-height: 2.75rem }
   .game > header h1 { font-size: 1.2rem }
+  .prompt { min-height: 18rem }
 }

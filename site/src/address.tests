@@ -13,7 +13,7 @@ with test_tabs
 const fresh = Record { seed: 11 }
 
 const last_look = "This is your last look at this storm."
-const bad_link = "That link couldn't be read, so play goes on as usual."
+const bad_link = "That link couldn't be read."
 
 fn link_to_next(saved: Record) -> Text { "/?storm={saved.next_ticket().recipe().code()}" }
 
@@ -55,6 +55,8 @@ test "a friend's storm leaves the record alone, and then the player's own watch 
   expect tab.is_visible("This was a friend's storm, at level 3, and isn't counted.")
   expect tab.stored(:local, "record") == json.encode(own)
 
+  // On a small phone this button is far down, and the address changes as the stage is scrolled to.
+  tab.resize(320, 480)
   tab.click("Next storm")
   expect tab.is_visible(last_look)
   wait_for_freeze()

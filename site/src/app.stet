@@ -2,6 +2,7 @@ import icons { Icon }
 import widgets/dialog
 import widgets/toasts
 import widgets/tooltips
+import ./copier { BrowserCopier, Copier }
 import ./game
 import ./record
 import ./scene
@@ -12,6 +13,8 @@ import ./views/prompt { Prompt }
 import ./views/report { Report }
 import ./views/senses { Senses, WatchDots }
 import ./views/stage { Stage }
+
+with Copier = BrowserCopier {}
 
 // The record is forgotten only after the player has said yes, and only an answer is added to it.
 claim before game.start_over() { dialog.confirm returned true }

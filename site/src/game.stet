@@ -65,6 +65,9 @@ pub live is_friends_verdict =
 pub live is_frozen = @is_hunting and @clock >= freeze
 pub live can_look_again = @is_frozen and @stage is :hunt(hunt) and hunt.has_second_look(@history)
 
+// The storm that a link may be copied to. There's none while the hail falls.
+pub live storm_to_send = if @is_hunting and not @is_frozen { none } else { @stage.recipe() }
+
 // A storm waits while the stage is scrolled out of the window, even in part.
 var is_stage_in_sight = true
 pub live is_waiting = @is_hunting and not @is_frozen and not @is_stage_in_sight

@@ -206,6 +206,26 @@ pub fn Scene.flights(self) -> [Flight] {
   }
 }
 
+// What a link to the storm on the stage would hold. The lobby's hail and an example have none.
+pub fn Scene.recipe(self) -> Recipe? {
+  // It deals the very round that's shown.
+  claim match self {
+    :lobby(_) => result is none
+    :hunt(hunt) => result is some(recipe) and identical(hunt.round, Frozen.of(recipe.round()))
+    :review(review) => if result is some(recipe) {
+      identical(review.round, Frozen.of(recipe.round()))
+    } else {
+      review.answer is none
+    }
+  }
+
+  match self {
+    :lobby(_) => none
+    :hunt(hunt) => hunt.recipe
+    :review(review) => review.answer?.recipe
+  }
+}
+
 pub fn Scene.ticket(self) -> Ticket? {
   match self {
     :lobby(_) => none

@@ -1,5 +1,8 @@
 // The card that says what's going on, and what to do next.
+import ../address
+import ../copier { Copier }
 import ../game
+import ../link { Recipe }
 import ../scene { Hunt, Review }
 import ../words
 
@@ -32,8 +35,26 @@ pub view Prompt() {
       } else if game.can_look_again {
         <button on.click={game.look_again()}>"Watch once more"</button>
       }
+      if game.storm_to_send is some(recipe) { <CopyLink key={game.scene_count} recipe={recipe}/> }
     </footer>
   </section>
+}
+
+// It answers in the card, since toasts are hidden until the storm has been answered.
+view CopyLink(recipe: Recipe) {
+  var is_copied: Bool? = none
+
+  fn copy_link() {
+    @is_copied = none
+    @is_copied = (await Copier.write(address.link_to(recipe))) is :copied
+  }
+
+  <button class="copy" on.click={await copy_link()}>"Copy link"</button>
+  <small role="status" class.caught={@is_copied == true} class.missed={@is_copied == false}>
+    if @is_copied is some(is_copied) {
+      if is_copied { "The link was copied." } else { "This browser wouldn't copy the link." }
+    }
+  </small>
 }
 
 view Welcome() {
@@ -69,7 +90,7 @@ view OwnLink() {
 
 view Unreadable() {
   if game.is_link_unreadable {
-    <p class="remark">"That link couldn't be read, so play goes on as usual."</p>
+    <p class="remark">"That link couldn't be read."</p>
   }
   if game.is_record_unreadable {
     <p class="remark">"Your saved record couldn't be read, so play starts afresh."</p>
