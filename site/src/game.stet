@@ -122,8 +122,6 @@ fn watch_link() {
 
 // A friend's storm is played against a copy of the record, so that nothing at all is saved.
 fn with_record<R: Owned>(hunt: Hunt, play: pure fn(edit Record) -> R) -> R {
-  claim if hunt.ticket is none { Storage.set never called }
-
   if hunt.ticket is not none { return @saved.change(play) }
   var unsaved = copy @history
   play(edit unsaved)

@@ -42,4 +42,8 @@ fn masked(byte: u8, seed: u64) -> u8 { byte ^ u8.wrap(seed) }
 
 pub proof fn a_code_reads_back(recipe: Recipe) {
   claim Recipe.from_code(recipe.code()) == some(recipe)
+
+  // Masking twice gives the kind and the level back.
+  spec (both, seed) = (u8(4 * recipe.level + Int(recipe.kind)), u64(recipe.seed))
+  prove masked(masked(both, seed), seed) == both
 }
