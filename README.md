@@ -86,6 +86,9 @@ the same headline, watches and points.
   sharply a player's catches fall off as the levels rise. Over eight watches, made-up equal players
   got one 8% of the time if they caught 89% at level 3 and 22% at level 7, but 36% of the time if
   they caught 76% and 35%.
+- A link to your own unanswered storm plays as a friend's in a browser without your record.
+- A link holds a seed, and not the storm, so it relies on seeds dealing the rounds that they always
+  have. Someone who reads this code can work out the cheat from it.
 - A page from before second looks were saved forgets which catches took one, if it saves the record.
 - If the browser can't save, play goes on, but a reload or another tab forgets the looks and the
   answers that weren't saved.
@@ -133,22 +136,29 @@ dealer always finds a round in the end is only tested. So are the definitions th
 with the code: `step`, the search for the nearest ice, and the arithmetic of vectors, such as
 distance and turning.
 
-These are proved too, in record.stet, scene.stet, points.stet, finding.stet, reading.stet,
-words.stet, picking.stet, sheet.stet, parting.stet and app.stet:
+These are proved too, in record.stet, scene.stet, link.stet, points.stet, finding.stet,
+reading.stet, words.stet, picking.stet, sheet.stet, parting.stet and app.stet:
 
 - **A kind's level comes from that kind's latest storm,** by the staircase under How to play, and
   starts at 1. An answer changes no other kind's level, and a second look never climbs two.
-- **A storm is dealt at its ticket's kind and level,** and that level is the one that the record
-  holds for the kind. A second look is at the same storm.
+- **Your own storm is dealt at its ticket's kind and level,** and that level is the one that the
+  record holds for the kind. A second look is at the same storm.
 - **The record gives a storm two looks.** Each is taken from the record as it's given, a storm that
   has had both is marked as frozen, and an answer gives the next storm two. Taking a look changes no
   answer. That starting over gives two is only tested.
 - **On a first look, no pick before the cheating begins is a catch.** Just those picks are too soon,
   and any other is a catch just when it picks the cheat. It's a second look once both are used,
   whichever tab used them.
-- **The record and the verdict agree.** The record gets the verdict, with the kind, the level and
-  the look that were played, and the review has the level that results. The record takes one answer
-  for each storm, and a later one changes nothing.
+- **The record and the verdict agree** on your own storm. The record gets the verdict, with the
+  kind, the level and the look that were played, and the review has the level that results. The
+  record takes one answer for each storm, and a later one changes nothing.
+- **A link's code deals the very storm that it was copied from,** at the freeze or the verdict, and
+  whatever the friend's levels are. Each storm's code reads back as it was written, and reading any
+  text as a code never panics. Carrying it through the clipboard and the address is only tested.
+- **A friend's storm leaves the record just as it was,** through both looks and the answer, and so
+  changes no level and no reading. It has two looks, and is judged like any other. That the page
+  writes nothing at all to the browser's storage for it is only tested.
+- **A link is played as a friend's storm unless it's the one that the record is waiting for.**
 - **A watch has three storms of each kind.**
 - **A kind's points are the sum that The reading describes.** The reading has each kind's own
   points, most first and ties in the usual order, and the right first and last watch.
@@ -182,6 +192,8 @@ that a storm which is marked as frozen doesn't play.
   stone's trail counts for 0.15 seconds.
 - That an older record keeps its levels and its next storm, and that seeds deal the rounds that they
   always have.
+- That a code which is cut short, or has a digit changed, can't be read, and that "Copy link" is in
+  a window of 390 by 660. The browser's refusal to copy is tested with a stand-in for the clipboard.
 - The reading's details, its bars and its shared text, and that the headline and the bars fit a
   phone from 320 by 480 pixels, or 568 by 320 on its side.
 - Everything on the page: where in the scene a press lands, what's painted on screens of each size,
@@ -199,12 +211,14 @@ storm should also wait if a pinch has moved the stage out of view, but that hasn
 
 In site/src, the rules have no vars or views. They build on each other in the order citadel,
 physics, storm, violation, referee, round and dealer. promises says what the claims on a round mean,
-record has the levels and the looks, and scene joins a round to the record. points adds up the
-answers, finding judges the points, and reading puts that into rows and words. replay frames a
-replay, parting moves its honest path, and labels fills a sheet with its words. game.stet has the
-state, sight.stet asks where the stage is, paint/ draws on the canvases, and views/ has the markup.
+link writes a storm as a code, record has the levels and the looks, and scene joins a round to the
+record. points adds up the answers, finding judges the points, and reading puts that into rows and
+words. replay frames a replay, parting moves its honest path, and labels fills a sheet with its
+words. game.stet has the state, sight.stet asks where the stage is, address.stet puts a code in the
+page's address, copier.stet copies a link, paint/ draws on the canvases, and views/ has the markup.
 
 The page uses Stet's look, icons, dialog, toasts, tooltips, shortcuts and data_table. It leaves out
 extra/zoomable, which lets a person pan and pinch a finished picture. Here the page aims the camera
 itself, and paints again at each zoom so that the paths stay sharp. Stet has no part for charts, so
-the reading's four bars are a plain list.
+the reading's four bars are a plain list. "Copy link" answers in the card and not by a toast, since
+toasts are hidden at the freeze, where they could cover the stones.
