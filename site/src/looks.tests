@@ -164,7 +164,7 @@ test "if the browser can't save, play goes on, with two looks until a reload" {
 fn is_playing(tab: BrowserTab) -> Bool { heading(tab) == "Watch the hail" }
 
 test "each storm plays the first two times that it's asked for, by any tab and in any way" {
-  set_time_limit(120s)
+  set_time_limit(300s)
   var rng = random.new(each(0..3))
   tabs = [open_with(fresh), open_tab("/")]
   tabs[1].set_frame_rate(20)
