@@ -103,13 +103,14 @@ the same headline, watches and points.
 
 The rules of a round are claims on the type `Round`, in site/src/round.stet. No other file can make
 one, so these are proved of every round that can be played. The claims have the figures below
-written out, most of them in promises.stet, and don't take them from the code that they judge. A
-stone is 18 units wide, and a tick is 1/120 of a second.
+written out, most of them in promises.stet. A stone is 18 units wide, a tick is 1/120 of a second,
+and `step` is the function that holds the laws of motion. A level's *distance* is how far its cheat
+has to stray.
 
-- **Exactly one stone has exactly one violation.** Eight stones move by one function, `step`, at
-  every tick. So does the ninth, except for one tick, or for 0.3 seconds on end if it's a slow fall,
-  and its first such step really differs from the honest one. No two stones touch at any tick, so
-  none can seem to pass through another.
+- **Exactly one stone has exactly one violation.** Eight stones move by `step` at every tick. So
+  does the ninth, except for one tick, or for 0.3 seconds on end if it's a slow fall, and its first
+  such step really differs from the honest one. No two stones touch at any tick, so none can seem to
+  pass through another.
 - **The violation is what its name says.**
   - A high rebound leaves a face of the ice in the honest direction, and rises faster.
   - A wrong angle leaves a face of the ice with the honest velocity, turned.
@@ -123,7 +124,8 @@ stone is 18 units wide, and a tick is 1/120 of a second.
   after, the cheat's center is above the snow, at least 40 units from the top and the sides of the
   960 by 720 scene, and at least two and a half stone widths from the center of any other stone. It
   makes no other bounce in that time. It never starts in the storm's first second or its last. No
-  stone crosses a side of the scene, and each is below its top when the storm freezes.
+  stone crosses a side of the scene, and each is below its top when the storm freezes. This is all
+  about the scene, and not the screen: a pinch or a very small window can hide the cheat.
 - **A round is rejected if the false path stays too close to the honest one.** Within those 0.4
   seconds, the cheat gets at least its level's distance from where it should be at that moment, and
   no more than 1.2 times that. The honest path is that of the same stone, moving by `step`.
@@ -132,40 +134,47 @@ stone is 18 units wide, and a tick is 1/120 of a second.
 
 The dealer proposes rounds at random. Clear view, the kind, the distance and the room around the
 cheat are checked on each proposal, and the proof is that no round gets past those checks. That the
-dealer always finds a round in the end is only tested. So are the definitions that the claims share
-with the code: `step`, the search for the nearest ice, and the arithmetic of vectors, such as
-distance and turning.
+dealer always finds a round in the end is only tested.
+
+The claims share some definitions with the code, so a slip in one of these could pass the proofs:
+
+- `step`, the search for the nearest ice, and the arithmetic of vectors, which are only tested.
+- The false step of an early turn or a slow fall. It isn't proved that an early turn leaves at an
+  honest bounce's speed and angle, or that a slow fall keeps its sideways motion.
+- The levels' distances. They're proved to shrink from 90 units to 10, but those between aren't
+  held to any figure.
 
 These are proved too, in record.stet, scene.stet, link.stet, points.stet, finding.stet,
 reading.stet, words.stet, picking.stet, sheet.stet, parting.stet and app.stet:
 
-- **A kind's level comes from that kind's latest storm,** by the staircase under How to play, and
-  starts at 1. An answer changes no other kind's level, and a second look never climbs two.
-- **Your own storm is dealt at its ticket's kind and level,** and that level is the one that the
-  record holds for the kind. A second look is at the same storm.
-- **The record gives a storm two looks.** Each is taken from the record as it's given, a storm that
-  has had both is marked as frozen, and an answer gives the next storm two. Taking a look changes no
-  answer. That starting over gives two is only tested.
-- **On a first look, no pick before the cheating begins is a catch.** Just those picks are too soon,
-  and any other is a catch just when it picks the cheat. It's a second look once both are used,
-  whichever tab used them.
-- **The record and the verdict agree** on your own storm. The record gets the verdict, with the
-  kind, the level and the look that were played, and the review has the level that results. The
-  record takes one answer for each storm, and a later one changes nothing.
+- **A kind's level comes from that kind's latest storm,** by the rules under How to play, and starts
+  at 1. An answer changes no other kind's level, and a second look never climbs two.
+- **Your own storm is of the kind that's due, at your level for that kind.** A second look is at the
+  same storm.
+- **A storm has two looks.** Each is counted as it begins, and after both the storm comes back
+  frozen. Taking a look changes no answer, and an answer gives the next storm two. That starting
+  over gives two is only tested.
+- **On a first look, a pick before the cheating begins is too soon, and never a catch.** Any other
+  pick is a catch if it's on the cheat, and a miss if it isn't. It's a second look once both are
+  used, whichever tab used them.
+- **Your record agrees with the verdict** on your own storm. It gets the catch or the miss, with the
+  kind, the level and the look that were played, and the verdict has the level that results. Only
+  the first answer to a storm counts.
 - **A link's code deals the very storm that it was copied from,** at the freeze or the verdict, and
-  whatever the friend's levels are. Each storm's code reads back as it was written, and reading any
-  text as a code never panics. Carrying it through the clipboard and the address is only tested.
+  whatever the friend's levels are. Reading any text as a code never panics. Carrying the code
+  through the clipboard and the address is only tested.
 - **A friend's storm leaves the record just as it was,** through both looks and the answer, and so
-  changes no level and no reading. It has two looks, and is judged like any other. That the page
-  writes nothing at all to the browser's storage for it is only tested.
-- **A link is played as a friend's storm unless it's the one that the record is waiting for.**
+  changes no level and no reading. It has two looks each time that it's opened, and is judged like
+  any other. That the page writes nothing at all to the browser's storage for it is only tested.
+- **The storm that you've yet to answer can't be played as a friend's,** in the browser that has
+  your record. Any other storm can.
 - **A watch has three storms of each kind.**
 - **A kind's points are the sum that The reading describes.** The reading has each kind's own
   points, most first and ties in the usual order, and the right first and last watch.
-- **A reading says "most keenly" only if it's clear,** and then each kind that it picks out is at
-  least 30 points ahead of every kind that it doesn't. It's the first of the four findings that
-  applies, and a hunch has the kinds with the most points and their true lead. Putting those kinds
-  and figures into words is only tested.
+- **A headline ends in "most keenly" only if the reading is clear,** and then each kind that's
+  picked out is at least 30 points ahead of every kind that isn't. Which of the four headlines
+  applies is proved too, and so is that a hunch has the kinds with the most points and their true
+  lead. The rest of the wording, including the kinds' names, is only tested.
 - **Every stone has a number** at the freeze, and the numbers run from left to right.
 - **A press that lands on a stone picks a stone that it landed on,** whatever trails cross it.
 - **No label in a replay covers another or crosses the stage's edge.** One that had no room would
@@ -176,9 +185,9 @@ reading.stet, words.stet, picking.stet, sheet.stet, parting.stet and app.stet:
 - **Only beginning a look, answering a storm, starting over and muting write to the browser's
   storage,** and the page starts over only after a yes in a dialog.
 
-These proofs stop at values. That the page hands them its saved record, the stone that was
-picked and the moment of the pick, and then saves and shows what they return, is only tested. So is
-that a storm which is marked as frozen doesn't play.
+These proofs cover the rules, and not the page around them. It's only tested that the page gives
+them the right record, link, stone and moment, and then saves and shows what they decide, as when it
+keeps a frozen storm from playing.
 
 ## What's only tested
 
@@ -204,8 +213,8 @@ that a storm which is marked as frozen doesn't play.
   hidden or the stage is scrolled away, slows down if frames are few, and no key starts it behind a
   dialog.
 
-Which knocks make a sound is tested, but nobody has listened to them, or played the levels by eye. A
-storm should also wait if a pinch has moved the stage out of view, but that hasn't been tried.
+Which knocks make a sound is tested, but nobody has listened to them, or played the levels by eye.
+No test pinches the page or swipes over the stage, and REVIEWS.md has a bug in each.
 
 ## Where things are
 
