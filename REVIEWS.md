@@ -74,3 +74,69 @@ README.md names the first four as limits or choices. Each was tried.
   5, and a hunch whose second line says "most keenly". README.md now says that those parts aren't
   proved. It also passed with the page saving the wrong storms, which README.md already called only
   tested. It refused a save from "Watch it".
+
+## 2027-01-09, at c63262b
+
+A second review of the same code, which looked where the first didn't. It found two more bugs, both
+in the page and neither common. The two above are still open. All of it was seen on the built site
+in Chromium, with emulated touches.
+
+### Bugs
+
+**3. A double click on "Next storm" answers a storm that comes back frozen.**
+
+- Input: a window of 700 by 560, and the record
+  `{"seed":11,"outcomes":[{"kind":"wrong_angle","level":1,"is_caught":true}],"looks_used":2}`, as
+  after both looks and a reload. Double-click "Next storm" at (185, 280), with 0.1 seconds between
+  the clicks.
+- Right answer: the frozen storm is shown, and waits for a pick. README.md says that it "comes back
+  frozen, to be answered as usual". The player pressed a button, and had no time to see the stones.
+- What it did: the stage came under the pointer, and the verdict was "It got away". The cheat was
+  shown, and a miss at level 3 was saved, which can't be undone.
+- On a touch screen of 568 by 320, a double tap at (196, 160) saved the same miss, and one at
+  (372, 160) saved a catch. It needs a stone to be near the point, which was so at 3 of the 10
+  points tried in those two windows. It didn't happen where the card is beside the stage.
+
+**4. After the browser's graphics are reset, the citadel is gone and the storm plays on.**
+
+- Input: `{"seed":11}` at 900 by 600. Begin the watch, and while the hail falls, restart the
+  browser's GPU process. That stands for a graphics driver's reset, or a phone that takes back its
+  graphics memory, neither of which was tried. Here Chromium had `--enable-gpu
+  --use-angle=swiftshader --enable-unsafe-swiftshader --ignore-gpu-blocklist
+  --enable-gpu-rasterization`, and was sent the DevTools command `Browser.crashGpuProcess`.
+- Right answer: the scene is back once the browser has restored the canvases, which it did within
+  three seconds. SPEC.md says that the violation happens in clear view, and that needs the ice.
+- What it did: the storm ran on to the freeze over an empty background, with no warning, and the
+  look was spent. With no ice to see, every honest bounce is a turn in the air.
+- At the freeze it's the whole stage. With `{"seed":11,"looks_used":1}`, watch to the freeze and
+  reset the graphics. Ten seconds later there were no stones and no numbers on the stage, while the
+  card asked "Which one cheated?" and the nine buttons were offered. A reload brought them back.
+
+### For the owner to decide
+
+- **Eight catches in a row can read "The hail has kept its secrets".** In the first watch, miss each
+  kind once and then catch it twice. That's 6 points each, the same as catching each once and then
+  missing it twice. It follows README.md, but the table under that headline says "2 of 3" four times.
+- **With forced colors, as in Windows' high contrast, the reading has no bars.** The watch's dots
+  and the levels' rungs vanish too. The figures beside the bars and rungs can still be read.
+- **The shortcuts follow the letter, and not the key.** On a Russian layout, the N key did nothing.
+- **In mid-replay a label can pass over the cheat,** in up to 0.6% of replays. On a phone, "the
+  cheat" can also blink out, as at step 43 of `?storm=00000000000f43343c58f3b811` at 320 by 600.
+  README.md promises room only when the replay ends, and that held.
+
+### What else was tried, and held
+
+- The replays of 8,000 new rounds, near and far, on stages 296, 366 and 876 pixels wide. Both paths
+  were always in the picture, and a moved path always had its note. At the end, the paths and rings
+  all had their labels, and no label covered the subject of any. No verdict panicked.
+- Starting a storm from the foot of the page, in 550 mixes of window (256 to 1920 wide, 130 to 1080
+  high), pixel ratio and default font (16 to 24 pixels). None was left waiting. Turning a phone in
+  mid-storm.
+- Double clicks or taps on a number, "See your reading", "Your reading" and "Start over", at eleven
+  sizes. A held Enter, and a digit typed with Shift, as on a French keyboard.
+- 1,283 random keys, clicks, resizes and reloads in two tabs that shared a record, one of them on a
+  friend's link. There was no error, and no answer was lost or changed, or look given back.
+- Leaving in mid-storm, answering in another tab, and coming Back to the cached page. Three storms
+  on end with storage full. The page at /index.html, and a link with an empty code.
+- Dealing a wrong angle calls none of the browser's own trigonometry, which could have made a link
+  differ between browsers. No other browser was at hand to try.
