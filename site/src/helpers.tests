@@ -7,8 +7,14 @@ import ./record { Record }
 import ./round { Round }
 import ./vector { Vector }
 
-pub fn open_with(saved: Record, width: Int = 1280, height: Int = 800) -> BrowserTab {
+pub fn open_with(
+  saved: Record,
+  width: Int = 1280,
+  height: Int = 800,
+  has_touch: Bool = false,
+) -> BrowserTab {
   tab = open_blank_tab()
+  if has_touch { tab.add_touch_screen() }
   tab.resize(width, height)
   tab.set_frame_rate(20)
   tab.store(:local, "record", json.encode(saved))
@@ -71,6 +77,33 @@ pub fn press_at(tab: BrowserTab, point: Vector) {
   tab.point_at(css("#hail"), pixel.x, pixel.y)
   tab.pointer_down()
   tab.pointer_up()
+}
+
+// Puts a finger on a point of the window, or slides it there.
+pub fn finger_down_at(tab: BrowserTab, point: Vector, finger: Int = 1) {
+  page = tab.bounding_box(css("body"))
+  tab.finger_down(css("body"), point.x - page.x, point.y - page.y, finger: finger)
+}
+
+pub fn finger_move_to(tab: BrowserTab, point: Vector, finger: Int = 1) {
+  page = tab.bounding_box(css("body"))
+  tab.finger_move(css("body"), point.x - page.x, point.y - page.y, finger: finger)
+}
+
+// A point of the whole scene, in pixels from the corner of the window.
+pub fn in_window(tab: BrowserTab, point: Vector) -> Vector {
+  stage = tab.bounding_box(css("#hail"))
+  Vector { x: stage.x, y: stage.y } + on_canvas(tab, point)
+}
+
+pub fn middle_of(tab: BrowserTab, target: Str) -> Vector {
+  box = tab.bounding_box(target)
+  Vector { x: box.x + box.width / 2.0, y: box.y + box.height / 2.0 }
+}
+
+// Where in the window the cheat of the storm that's due is, at this clock.
+pub fn cheat_in_window(tab: BrowserTab, clock: F64) -> Vector {
+  in_window(tab, position_at(next_round(saved_in(tab)).false_flight(), clock))
 }
 
 // Presses the cheat of the storm that's due, while it's still falling.
