@@ -1,7 +1,10 @@
+import json
+import random
 import test_tabs { BrowserTab, css, wait }
+import ./dice { roll }
 import ./helpers {
-  after_answers, cheat_in_window, clock_of, finger_down_at, finger_move_to, heading, open_with,
-  saved_in, wait_for_freeze,
+  after_answers, cheat_in_window, clock_of, finger_down_at, finger_move_to, heading, in_window,
+  middle_of, open_with, saved_in, wait_for_freeze,
 }
 import ./record { Record }
 import ./vector { Vector }
@@ -86,4 +89,71 @@ test "a tap is judged by where and when the finger came down, once it has lifted
   expect heading(tab) == "Watch the hail" and clock_of(tab) > 228.0
   tab.finger_up()
   expect heading(tab) == verdict and tab.is_visible(tally)
+}
+
+type Phase = falling | waiting | frozen
+
+// Puts the first storm back on the stage, with its cheat in the window and no pick too soon.
+fn set_stage(tab: BrowserTab, phase: Phase) {
+  looks_used = if phase == :frozen { 2 } else { 1 }
+  tab.store(:local, "record", json.encode(Record { ..fresh, looks_used }))
+  tab.reload()
+  tab.press("n")
+  wait(if phase == :frozen { 600ms } else { 1500ms })
+  if phase == :waiting {
+    tab.scroll_by(css("main"), 0.0, stage_top(tab) + 10.0)
+    wait(200ms)
+  }
+}
+
+type Mishap = no_mishap | strays | strays_and_returns | interrupted | joined | comes_second
+
+test "a touch answers just if it's a tap, on a stone or a number, whatever the storm is doing" {
+  set_time_limit(120s)
+  (phase, is_on_number) = each(
+    (Phase.falling, false),
+    (Phase.waiting, false),
+    (Phase.frozen, false),
+    (Phase.frozen, true),
+  )
+  var rng = random.new(Int(phase) + Int(is_on_number))
+  tab = open_with(fresh, width: 390, height: 660, has_touch: true)
+  set_stage(tab, phase)
+  for mishap in Mishap.all.reversed() {
+    spot = if is_on_number {
+      middle_of(tab, "Stone 2")
+    } else {
+      cheat_in_window(tab, if phase == :frozen { freeze } else { clock_of(tab) })
+    }
+
+    // The other finger may be on the stage or the card. A browser's own taps can stray by 15.
+    other = Vector { x: 200.0, y: if rng.below(2) == 0 { 200.0 } else { 480.0 } }
+    is_stray = mishap is :strays | :strays_and_returns
+    distance = if is_stray { roll(edit rng, 11.0, 15.0) } else { roll(edit rng, 0.0, 9.0) }
+    if mishap == :comes_second { finger_down_at(tab, other, finger: 2) }
+    finger_down_at(tab, spot)
+    finger_move_to(tab, spot + Vector { x: distance }.rotated(roll(edit rng, 0.0, 6.3)))
+    if mishap == :strays_and_returns { finger_move_to(tab, spot) }
+    if mishap == :joined { finger_down_at(tab, other, finger: 2) }
+    if mishap is :joined | :comes_second { tab.finger_up(finger: 2) }
+    wait(Duration.from_ms(rng.below(200)))
+    expect saved_in(tab).outcomes.is_empty()
+    if mishap == :interrupted { tab.cancel_touch() } else { tab.finger_up() }
+    expect saved_in(tab).outcomes.map(it => it.is_caught)
+      == if mishap == :no_mishap { List.filled(1, true) } else { [] }
+  }
+}
+
+test "a swipe from anywhere on the stage moves the page, unless the hail is falling" {
+  set_time_limit(120s)
+  phase = each(Phase.all)
+  var rng = random.new(Int(phase))
+  tab = open_with(fresh, width: 390, height: 660, has_touch: true)
+  set_stage(tab, phase)
+  for _ in 0..4 {
+    before = stage_top(tab)
+    from = Vector { x: roll(edit rng, 20.0, 940.0), y: roll(edit rng, 400.0, 700.0) }
+    swipe(tab, in_window(tab, from), -roll(edit rng, 25.0, 40.0))
+    expect (stage_top(tab) < before) == (phase != :falling) and saved_in(tab).outcomes.is_empty()
+  }
 }
