@@ -16,6 +16,10 @@ Chromium.
 
 - Click a stone as soon as it feels wrong, or wait for the storm to freeze, and then click it or
   press its number.
+- A finger or a pen picks only by a *tap*, which lifts without having strayed more than 10 pixels.
+  It's judged by where and when it came down. A touch picks nothing if it goes further, is
+  interrupted, is joined by another finger, or lands on a page that's still scrolling. Swipes and
+  pinches on the stage move the page, except while the hail falls.
 - While just one look has been used, a pick before the cheating begins is *too soon*. That's a miss
   like any other, whichever stone it's on. Once both are used, a pick is judged at any moment.
 - A storm may be watched twice in all, over reloads and in all tabs together. A look is used as soon

@@ -66,7 +66,10 @@ aside { display: grid; gap: 1rem }
 }
 
 .stage canvas { position: absolute; inset: 0; width: 100%; height: 100% }
-.stage.hunting { cursor: crosshair; touch-action: none }
+.stage.hunting { cursor: crosshair }
+
+/* While the hail falls, a finger that slips mustn't scroll the storm away. */
+.stage.falling { touch-action: none }
 
 /* No notice may lie over the stage, or the numbers under it, until the storm has been answered. */
 body:has(.hunting) :is(.toasts, .floating-panel, #notices) { visibility: hidden }

@@ -4,6 +4,7 @@ import widgets/toasts
 import widgets/tooltips
 import ./copier { BrowserCopier, Copier }
 import ./game
+import ./presses
 import ./record
 import ./scene
 import ./sound
@@ -30,6 +31,9 @@ claim never uses Storage.set except [
 
 // Only a storm that's being put on the stage uses a look.
 claim never uses record.Record.use_look except [scene.Hunt.next, scene.Hunt.second_look]
+
+// A pointer's pick always goes by way of the check that it was a click or a tap.
+claim never uses game.accuse except [presses.pick_stone, game.accuse_number]
 
 view Page() {
   live sound_label = if sound.is_muted { "Turn the sound on" } else { "Turn the sound off" }

@@ -71,6 +71,7 @@ pub live storm_to_send = if @is_hunting and not @is_frozen { none } else { @stag
 // A storm waits while the stage is scrolled out of the window, even in part.
 var is_stage_in_sight = true
 pub live is_waiting = @is_hunting and not @is_frozen and not @is_stage_in_sight
+pub live is_falling = @is_hunting and not @is_frozen and not @is_waiting
 
 // The storm that's on the stage, or else the one that comes next, counting from 0.
 pub live storm_number: Size = @stage.ticket()?.number else @history.outcomes.size
@@ -133,9 +134,9 @@ pub fn look_again() {
   if with_record(hunt, it => hunt.second_look(edit it)) is some(again) { show(:hunt(again), 0.0) }
 }
 
-pub fn accuse(pick: StoneIndex) {
+// `picked_at` is the clock at the moment of the pick, which for a tap is when the finger came down.
+pub fn accuse(pick: StoneIndex, picked_at: F64) {
   :hunt(hunt) = @stage else return
-  picked_at = @clock
   review = with_record(hunt, it => hunt.answer(pick, picked_at, edit it))
   is_catch = review.is_catch()
   begin_review(review)
@@ -144,7 +145,7 @@ pub fn accuse(pick: StoneIndex) {
 
 // The stones have no numbers until the storm freezes.
 pub fn accuse_number(number: Int) {
-  if @is_frozen { accuse(picking.lineup(@stage.flights())[number - 1]) }
+  if @is_frozen { accuse(picking.lineup(@stage.flights())[number - 1], @clock) }
 }
 
 pub fn show_example(kind: Kind) {

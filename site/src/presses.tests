@@ -91,6 +91,36 @@ test "a tap is judged by where and when the finger came down, once it has lifted
   expect heading(tab) == verdict and tab.is_visible(tally)
 }
 
+test "a finger that came down before the storm or its numbers were there picks nothing" {
+  set_time_limit(120s)
+  tab = open_with(fresh, width: 390, height: 660, has_touch: true)
+  tab.press("n")
+  wait(6400ms)
+  finger_down_at(tab, middle_of(tab, css("progress")))
+  wait(300ms)
+  tab.finger_up()
+  expect heading(tab) == "Which one cheated?"
+
+  finger_down_at(tab, cheat_in_window(tab, freeze))
+  tab.press("r")
+  wait(1s)
+  tab.finger_up()
+  expect heading(tab) == "Watch the hail" and saved_in(tab).outcomes.is_empty()
+}
+
+test "a finger that lands while the page is still scrolling only stops it" {
+  tab = open_with(Record { ..fresh, looks_used: 2 }, width: 390, height: 660, has_touch: true)
+  tab.press("n")
+  wait(1s)
+  tab.scroll_by(css("main"), 0.0, 20.0)
+  for (pause, verdict) in [(50ms, "Which one cheated?"), (200ms, "Caught it")] {
+    wait(pause)
+    finger_down_at(tab, cheat_in_window(tab, freeze))
+    tab.finger_up()
+    expect heading(tab) == verdict
+  }
+}
+
 type Phase = falling | waiting | frozen
 
 // Puts the first storm back on the stage, with its cheat in the window and no pick too soon.

@@ -5,11 +5,15 @@ import page
 // A page scrolls by whole pixels, and the stage's edges fall between them.
 const slack = 1.0
 
-// False if scrolling would bring more of the stage into the window. That's the visual viewport,
-// which leaves out the scroll bars and follows a pinch.
+// The part of the page that's on the screen. It leaves out the scroll bars, and follows a pinch.
+pub fn screen() -> VisualViewport {
+  window.visual_viewport else panic("a page that's drawn has a viewport")
+}
+
+// False if scrolling would bring more of the stage onto the screen.
 pub fn has_stage() -> Bool {
   stage = page.rect("#stage") else return false
-  seen = window.visual_viewport else panic("a page that's drawn has a viewport")
+  seen = screen()
   is_lined_up(stage.x - seen.offset_left, stage.width, seen.width)
     and is_lined_up(stage.y - seen.offset_top, stage.height, seen.height)
 }

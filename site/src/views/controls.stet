@@ -3,15 +3,16 @@
 import icons { Icon }
 import ../game
 import ../physics { storm_ticks }
+import ../presses
 import ../replay
 import ../storm { stone_count }
 
 pub view Controls() {
   <div class="controls">
     if game.is_frozen {
-      <div class="lineup" role="group" aria-label="The stones, from left to right">
+      <div class="lineup" role="group" aria-label="The stones, from left to right" on.pointerdown={presses.begin(event)}>
         for number in 1..=stone_count {
-          <button aria-label="Stone {number}" on.click={game.accuse_number(number)}>
+          <button aria-label="Stone {number}" on.click={presses.click_number(event, number)}>
             "{number}"
           </button>
         }

@@ -11,6 +11,7 @@ import ../paint/scenery
 import ../paint/shapes { Pen }
 import ../physics { storm_ticks }
 import ../picking
+import ../presses
 import ../storm { StoneIndex }
 import ../vector { Vector }
 
@@ -43,7 +44,7 @@ data Look {
 }
 
 pub view Stage() {
-  <div id="stage" class="stage" class.hunting={game.is_hunting}>
+  <div id="stage" class="stage" class.hunting={game.is_hunting} class.falling={game.is_falling}>
     <canvas id="scenery" aria-hidden="true" on.mount={await keep_scenery_painted(element)}></canvas>
     <canvas
       id="hail"
@@ -51,7 +52,7 @@ pub view Stage() {
       aria-label="Hail falls on an ice citadel"
       on.mount={await keep_hail_painted(element)}
       on.pointerdown={
-        if event.button == 0 and aim_of(event).stone() is some(stone) { game.accuse(stone) }
+        if event.button == 0 and aim_of(event).stone() is some(stone) { presses.begin(event, stone: stone) }
       }
       on.pointermove={@hover = aim_of(event)}
       on.pointerleave={@hover = none}
