@@ -121,6 +121,42 @@ test "a finger that lands while the page is still scrolling only stops it" {
   }
 }
 
+fn put_down(tab: BrowserTab, point: Vector, is_finger: Bool) {
+  if is_finger { return finger_down_at(tab, point) }
+  page = tab.bounding_box(css("body"))
+  tab.point_at(css("body"), point.x - page.x, point.y - page.y)
+  tab.pointer_down()
+}
+
+fn let_go(tab: BrowserTab, is_finger: Bool) {
+  if is_finger { tab.finger_up() } else { tab.pointer_up() }
+}
+
+fn click_at(tab: BrowserTab, point: Vector, is_finger: Bool) {
+  put_down(tab, point, is_finger)
+  let_go(tab, is_finger)
+}
+
+test "a double click or tap on the button doesn't answer a storm that comes back frozen" {
+  set_time_limit(120s)
+  (across, down, point, is_finger) = each(
+    (700, 560, Vector { x: 185.0, y: 280.0 }, false),
+    (568, 320, Vector { x: 196.0, y: 160.0 }, true),
+    (568, 320, Vector { x: 372.0, y: 160.0 }, true),
+  )
+  saved = Record { ..one_catch(), looks_used: 2 }
+  tab = open_with(saved, width: across, height: down, has_touch: is_finger)
+  click_at(tab, point, is_finger)
+  wait(if is_finger { 200ms } else { 100ms })
+  click_at(tab, point, is_finger)
+  expect heading(tab) == "Which one cheated?" and saved_in(tab) == saved
+
+  wait(1s)
+  tab.click("Stone 9")
+  expect heading(tab) == "Caught it" and tab.is_visible("It took a second look.")
+  expect tab.is_visible("Level 4 · caught 2 of 2")
+}
+
 type Phase = falling | waiting | frozen
 
 // Puts the first storm back on the stage, with its cheat in the window and no pick too soon.
