@@ -3,8 +3,8 @@ import random
 import test_tabs { BrowserTab, css, wait }
 import ./dice { roll }
 import ./helpers {
-  after_answers, cheat_in_window, clock_of, finger_down_at, finger_move_to, heading, in_window,
-  middle_of, open_with, saved_in, wait_for_freeze,
+  after_answers, cheat_in_window, clock_of, culprit_number, next_round, finger_down_at,
+  finger_move_to, heading, in_window, middle_of, open_with, saved_in, wait_for_freeze,
 }
 import ./record { Record }
 import ./vector { Vector }
@@ -222,4 +222,62 @@ test "a swipe from anywhere on the stage moves the page, unless the hail is fall
     swipe(tab, in_window(tab, from), -roll(edit rng, 25.0, 40.0))
     expect (stage_top(tab) < before) == (phase != :falling) and saved_in(tab).outcomes.is_empty()
   }
+}
+
+type Arrival = by_key | by_button | from_reading | going_back
+
+// Brings a storm into view, and returns the number that its cheat wears.
+fn arrive(tab: BrowserTab, arrival: Arrival) -> Int {
+  if arrival == :going_back {
+    set_stage(tab, :waiting)
+    tab.click("The storm is waiting. Go back to it")
+    return 2
+  }
+
+  saved = Record { ..after_answers(["CCC", "CCC", "CCC", "CCC"]), looks_used: 2 }
+  tab.store(:local, "record", json.encode(saved))
+  tab.reload()
+  if arrival == :from_reading { tab.click("Your reading") }
+  match arrival {
+    :by_button => tab.click("Next storm")
+    :from_reading => tab.click("Keep watching")
+    else => tab.press("n")
+  }
+
+  culprit_number(next_round(saved))
+}
+
+test "a press picks just if it comes down half a second after the storm, however that arrived" {
+  set_time_limit(120s)
+  (arrival, is_finger) = (each(Arrival.all), each(false, true))
+  var rng = random.new(2 * Int(arrival) + Int(is_finger))
+  tab = open_with(fresh, width: 390, height: 660, has_touch: is_finger)
+  number = arrive(tab, arrival)
+  answers = saved_in(tab).outcomes.size
+
+  // The last of the early presses is held until the half second is over.
+  for (pause, hold) in [(150ms, 0ms), (200ms, 0ms), (100ms, 100ms), (0ms, 0ms)] {
+    expect saved_in(tab).outcomes.size == answers
+    wait(pause)
+    spot = if arrival == :going_back {
+      cheat_in_window(tab, clock_of(tab))
+    } else if rng.below(2) == 0 {
+      cheat_in_window(tab, freeze)
+    } else {
+      middle_of(tab, "Stone {number}")
+    }
+
+    put_down(tab, spot, is_finger)
+    wait(hold)
+    let_go(tab, is_finger)
+  }
+
+  expect heading(tab) == "Caught it"
+}
+
+test "a key picks at once, whether it's the number's own or Enter on its button" {
+  tab = open_with(Record { ..fresh, looks_used: 2 })
+  tab.press("n")
+  if each(true, false) { tab.press("2") } else { tab.press_in("Stone 2", "enter") }
+  expect heading(tab) == "Caught it"
 }
