@@ -20,6 +20,8 @@ Chromium.
   It's judged by where and when it came down. A touch picks nothing if it goes further, is
   interrupted, is joined by another finger, or lands on a page that's still scrolling. Swipes and
   pinches on the stage move the page, except while the hail falls.
+- For half a second after a storm comes onto the stage, or "Go back to it" is pressed, a click or a
+  tap on a stone or its number picks nothing. So a double click is no answer. Keys pick at once.
 - While just one look has been used, a pick before the cheating begins is *too soon*. That's a miss
   like any other, whichever stone it's on. Once both are used, a pick is judged at any moment.
 - A storm may be watched twice in all, over reloads and in all tabs together. A look is used as soon

@@ -7,6 +7,7 @@ import ./game
 import ./presses
 import ./record
 import ./scene
+import ./sight
 import ./sound
 import ./views/controls { Controls }
 import ./views/keys { KeyHints }
@@ -64,7 +65,7 @@ view Page() {
     </main>
     <div class="waiting" role="status">
       if game.is_waiting {
-        <button class="primary" on.click={game.scroll_to_stage()}>
+        <button class="primary" on.click={sight.bring_stage()}>
           "The storm is waiting. Go back to it"
         </button>
       }

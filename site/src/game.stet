@@ -100,10 +100,8 @@ fn show(take next: Scene, from: F64) {
   @is_stage_in_sight = true
   @is_report_open = false
   sound.wake()
-  scroll_to_stage()
+  sight.bring_stage()
 }
-
-pub fn scroll_to_stage() { Window.scroll_into_view("stage") }
 
 pub fn next_storm() {
   if @is_hunting { return }

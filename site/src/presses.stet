@@ -8,6 +8,9 @@ import ./vector { Vector }
 // In the screen's pixels, however far the page is pinched.
 const widest_tap = 10.0
 
+// Until the stage has been in sight for this long, a press was meant for what was there before.
+const settling_ms = 500.0
+
 // A finger that lands this soon after the page has moved is only stopping a scroll.
 const coasting_ms = 100.0
 
@@ -16,14 +19,19 @@ data Press {
   pointer: Int,
   is_finger: Bool,
   start: Vector,
-  scene_count: Int,
+  time: F64,
   clock: F64,
   stone: StoneIndex?,
 }
 
 // The latest press, if it's on a stone or the numbers, and may yet be a click or a tap.
 var latest: Press? = none
-live usable = if @latest?.scene_count == game.scene_count { @latest } else { none }
+
+live usable = if @latest is some(press) and press.time >= sight.brought_at + settling_ms {
+  @latest
+} else {
+  none
+}
 
 var is_second_finger = false
 var page_moved_at = 0.0
@@ -56,7 +64,7 @@ pub fn begin(event: PointerEvent, stone: StoneIndex? = none) {
     pointer: event.id,
     is_finger,
     start: Vector { x: event.client_x, y: event.client_y },
-    scene_count: game.scene_count,
+    time: event.time_stamp,
     clock: game.clock,
     stone,
   }

@@ -1,9 +1,17 @@
-// Whether the player can see the stage.
+// Whether the player can see the stage, and how it's brought into sight.
 import browser
 import page
 
 // A page scrolls by whole pixels, and the stage's edges fall between them.
 const slack = 1.0
+
+// When the stage was last brought into sight, in milliseconds on the clock that stamps events.
+pub var brought_at = 0.0
+
+pub fn bring_stage() {
+  Window.scroll_into_view("stage")
+  @brought_at = window.performance.now()
+}
 
 // The part of the page that's on the screen. It leaves out the scroll bars, and follows a pinch.
 pub fn screen() -> VisualViewport {
