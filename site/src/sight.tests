@@ -1,13 +1,15 @@
 import json
 import random
 import test_tabs { BrowserTab, css, wait }
-import ./helpers { clock_of, heading, open_with, wait_for_freeze }
+import ./helpers { clock_of, heading, open_with, saved_in, wait_for_freeze }
 import ./record { Record }
 
 with test_tabs
 
 // Its first storm has a slow fall, which starts 1.5 seconds in.
 const fresh = Record { seed: 4 }
+
+const too_large = "The storm is waiting. Zoom out or enlarge the window, so that all of it fits."
 
 fn turn_wheel(tab: BrowserTab, pixels: F64) { tab.scroll_by(css("main"), 0.0, pixels) }
 
@@ -105,9 +107,16 @@ test "a storm begins with the stage shown, in a short window that's scrolled to 
   }
 }
 
-test "in a window that's too small for the stage, a storm that's left alone freezes" {
-  tab = open_with(fresh, width: 600, height: 200)
+test "in a window that's too small for the stage, a storm waits until the window is larger" {
+  set_time_limit(120s)
+  (across, down) = each((640, 160), (600, 200))
+  tab = open_with(fresh, width: across, height: down)
   tab.click("Begin the watch")
+  wait(10s)
+  expect heading(tab) == "Watch the hail" and clock_of(tab) == 0.0
+  expect tab.texts(css(".waiting")) == [too_large]
+
+  tab.resize(across, 320)
   wait_for_freeze()
-  expect heading(tab) == "Which one cheated?"
+  expect heading(tab) == "Which one cheated?" and saved_in(tab).looks_used == 1
 }
