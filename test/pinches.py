@@ -1,9 +1,24 @@
 #!/usr/bin/env python3
 """Storms on a pinched page. A page test's pinch ends as its fingers lift, so these need a script."""
+import random
 import sys
 
 sys.dont_write_bytecode = True
 from lib.chromium import NEW, open_tab
+
+
+WINDOWS = [(390, 660), (320, 480), (844, 340), (640, 160), (900, 600)]
+
+
+def stage_fits(tab):
+    left, top, right, bottom = tab.ask("onScreen(find('#stage'))")
+    width, height = tab.ask("[visualViewport.width, visualViewport.height].map(it => it * visualViewport.scale)")
+    return right - left <= width and bottom - top <= height
+
+
+def pinch_anywhere(tab, dice, width, height):
+    goal = dice.choice([1, dice.uniform(1, 1.3), dice.uniform(1, 1.3), dice.uniform(1.3, 4)])
+    tab.pinch(goal / tab.ask("visualViewport.scale"), dice.randrange(width - 20), dice.randrange(height - 20))
 
 
 def a_stage_that_cannot_fit_waits_until_the_pinch_is_undone(tab):
@@ -19,5 +34,29 @@ def a_stage_that_cannot_fit_waits_until_the_pinch_is_undone(tab):
         tab.expect("isOnScreen(find('#stage')) && !notice() && record().looks_used == 1")
 
 
+def a_storm_moves_just_while_all_of_the_stage_is_on_the_screen_and_else_says_why(tab):
+    dice, notices = random.Random(1), set()
+    for width, height in WINDOWS:
+        tab.open(NEW, width, height)
+        tab.press("n")
+        for _ in range(6):
+            if dice.random() < 0.6:
+                pinch_anywhere(tab, dice, width, height)
+            else:
+                tab.scroll(dice.randint(-60, 60), dice.randint(-120, 120))
+
+            # On a slow machine each frame takes more of the storm.
+            if tab.ask("!(clock() < 700)"):
+                break
+            is_whole, notice = tab.ask("[isOnScreen(find('#stage')), notice()]")
+            assert tab.is_storm_moving() == is_whole, (width, height, is_whole)
+            assert ("Go back to it" in notice) == (not is_whole and stage_fits(tab)), notice
+            assert ("Zoom out" in notice) == (not is_whole and not stage_fits(tab)), notice
+            notices.add(notice)
+        tab.expect("record().looks_used == 1")
+    assert len(notices) == 3, notices
+
+
 with open_tab() as tab:
+    a_storm_moves_just_while_all_of_the_stage_is_on_the_screen_and_else_says_why(tab)
     a_stage_that_cannot_fit_waits_until_the_pinch_is_undone(tab)

@@ -53,11 +53,11 @@ test "a storm that's waiting says so in the window, and offers a way back" {
   expect not is_stage_shown(tab, 660) and not tab.is_visible(offer)
 }
 
-// All of the stage is in the window, or else the window is too short and has nothing but the stage.
+// All of the stage is in the window, to the nearest pixel.
 fn is_stage_shown(tab: BrowserTab, down: Int) -> Bool {
   box = tab.bounding_box(css("#stage"))
   (above, below) = (box.y, F64(down) - box.y - box.height)
-  (above > -1.0 and below > -1.0) or (above < 1.0 and below < 1.0)
+  above > -1.0 and below > -1.0
 }
 
 fn is_storm_moving(tab: BrowserTab) -> Bool {
@@ -91,7 +91,7 @@ test "a storm moves just while the stage is shown, however the page or the windo
   expect verdicts.size == 2
 }
 
-test "a storm begins with the stage shown, in a short window that's scrolled to either end" {
+test "a storm begins with the stage shown if it fits, in a short window scrolled to either end" {
   set_time_limit(120s)
   tab = open_with(fresh)
   for down in [150, 200, 216, 240, 279, 300] {
@@ -102,7 +102,9 @@ test "a storm begins with the stage shown, in a short window that's scrolled to 
       tab.press(key)
       tab.press("n")
       wait(100ms)
-      expect is_stage_shown(tab, down) and is_storm_moving(tab)
+
+      // The least stage is 216 pixels high.
+      expect is_stage_shown(tab, down) == (down >= 216) and is_storm_moving(tab) == (down >= 216)
     }
   }
 }
