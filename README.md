@@ -27,8 +27,10 @@ Chromium.
 - A storm may be watched twice in all, over reloads and in all tabs together. A look is used as soon
   as it begins, and after both the storm comes back frozen, to be answered as usual. Examples and
   replays use none. A tab can't play its storm again once another has answered it or started over.
-- A storm waits while any of the stage is scrolled out of the window, and a button takes you back
-  to it. If the window is too small for the stage, the storm plays while the stage fills it.
+- A storm plays only while the whole stage is on the screen. Otherwise it waits, and says so on the
+  screen, even on a pinched page. Then it goes on from where it stopped, and uses no further look.
+  If the stage is scrolled away, a button takes you back to it. If it can't fit, you're told to zoom
+  out or enlarge the window, and once it can, it's scrolled onto the screen for you.
 - Each kind of cheat has its own level, from 1 to 10. A cheat strays by at least five stone widths
   at level 1, and by a little over half of one at level 10. A catch on the first look climbs two
   levels until you first miss that kind, and one after that. A miss drops one.

@@ -74,8 +74,37 @@ aside { display: grid; gap: 1rem }
 /* No notice may lie over the stage, or the numbers under it, until the storm has been answered. */
 body:has(.hunting) :is(.toasts, .floating-panel, #notices) { visibility: hidden }
 
-.waiting { position: fixed; z-index: 1; bottom: 0.75rem; left: 50%; translate: -50% }
-.waiting button { height: 2.75rem; white-space: nowrap; box-shadow: 0 0 1.5rem 0.5rem var(--night) }
+/* This covers the screen, and has its words at the foot. Its view gives it its place and size. */
+.waiting {
+  position: fixed;
+  z-index: 1;
+  top: 0;
+  left: 0;
+  display: flex;
+  align-items: end;
+  justify-content: center;
+  padding: 0.75rem;
+  transform-origin: top left;
+  pointer-events: none;
+}
+
+.waiting > * {
+  height: auto;
+  min-height: 2.75rem;
+  white-space: normal;
+  box-shadow: 0 0 1.5rem 0.5rem var(--night);
+  pointer-events: auto;
+}
+
+.waiting p {
+  margin: 0;
+  padding: 0.6rem 1rem;
+  border: 1px solid var(--line);
+  border-radius: var(--radius);
+  background: var(--panel);
+  color: var(--lamp);
+  text-align: center;
+}
 
 .controls { display: flex; align-items: center; justify-content: center; gap: 0.6rem; height: 4rem }
 .controls p { margin: 0; text-align: center }

@@ -7,7 +7,6 @@ import ./game
 import ./presses
 import ./record
 import ./scene
-import ./sight
 import ./sound
 import ./views/controls { Controls }
 import ./views/keys { KeyHints }
@@ -15,6 +14,7 @@ import ./views/prompt { Prompt }
 import ./views/report { Report }
 import ./views/senses { Senses, WatchDots }
 import ./views/stage { Stage }
+import ./views/waiting { Waiting }
 
 with Copier = BrowserCopier {}
 
@@ -63,13 +63,7 @@ view Page() {
         <KeyHints/>
       </aside>
     </main>
-    <div class="waiting" role="status">
-      if game.is_waiting {
-        <button class="primary" on.click={sight.bring_stage()}>
-          "The storm is waiting. Go back to it"
-        </button>
-      }
-    </div>
+    <Waiting/>
     if game.is_report_open and game.can_open_report { <Report/> }
     <dialog.ConfirmDialog/>
     <toasts.ToastList/>

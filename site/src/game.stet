@@ -10,7 +10,7 @@ import ./picking
 import ./record { Record, storms_a_watch }
 import ./replay { Framing }
 import ./scene { Hunt, Review, Scene }
-import ./sight
+import ./sight { Obstacle }
 import ./sound
 import ./storm { StoneIndex }
 import ./violation { Kind }
@@ -68,10 +68,10 @@ pub live can_look_again = @is_frozen and @stage is :hunt(hunt) and hunt.has_seco
 // The storm that a link may be copied to. There's none while the hail falls.
 pub live storm_to_send = if @is_hunting and not @is_frozen { none } else { @stage.recipe() }
 
-// A storm waits while the stage is scrolled out of the window, even in part.
-var is_stage_in_sight = true
-pub live is_waiting = @is_hunting and not @is_frozen and not @is_stage_in_sight
-pub live is_falling = @is_hunting and not @is_frozen and not @is_waiting
+// A storm waits while the player can't see all of the stage.
+var obstacle: Obstacle? = none
+pub live reason_to_wait = if @is_hunting and not @is_frozen { @obstacle } else { none }
+pub live is_falling = @is_hunting and not @is_frozen and @obstacle is none
 
 // The storm that's on the stage, or else the one that comes next, counting from 0.
 pub live storm_number: Size = @stage.ticket()?.number else @history.outcomes.size
@@ -97,7 +97,7 @@ fn show(take next: Scene, from: F64) {
   @scene_count += 1
   @clock = from
   @closeness = 0.0
-  @is_stage_in_sight = true
+  @obstacle = none
   @is_report_open = false
   sound.wake()
   sight.bring_stage()
@@ -207,8 +207,12 @@ fn advance(seconds: F64) {
   match @stage {
     :lobby(_) => @clock = (@clock + ticks) % freeze
     :hunt(_) => {
-      @is_stage_in_sight = sight.has_stage()
-      if @is_stage_in_sight { @clock = min(@clock + ticks, freeze) }
+      was_too_large = @reason_to_wait == :too_large
+      @obstacle = sight.obstacle()
+      if @obstacle is none { @clock = min(@clock + ticks, freeze) }
+
+      // The player has made room, as they were asked to, and needn't scroll as well.
+      if was_too_large and @obstacle == :scrolled_away { sight.bring_stage() }
     }
     :review(review) => advance_replay(seconds, F64(replay.last_tick(review.round)))
   }

@@ -18,16 +18,25 @@ pub fn screen() -> VisualViewport {
   window.visual_viewport else panic("a page that's drawn has a viewport")
 }
 
-// False if scrolling would bring more of the stage onto the screen.
-pub fn has_stage() -> Bool {
-  stage = page.rect("#stage") else return false
+// What keeps some of the stage from the player.
+pub type Obstacle = scrolled_away | too_large
+
+// This is none if all of the stage is on the screen.
+pub fn obstacle() -> Obstacle? {
+  stage = page.rect("#stage") else return :scrolled_away
   seen = screen()
-  is_lined_up(stage.x - seen.offset_left, stage.width, seen.width)
-    and is_lined_up(stage.y - seen.offset_top, stage.height, seen.height)
+  if is_within(stage.x - seen.offset_left, stage.width, seen.width)
+      and is_within(stage.y - seen.offset_top, stage.height, seen.height) {
+    return none
+  }
+
+  if stage.width <= seen.width and stage.height <= seen.height {
+    :scrolled_away
+  } else {
+    :too_large
+  }
 }
 
-// Along one axis, the stage is all in the window, or else it's the larger and fills the window.
-fn is_lined_up(start: F64, length: F64, window_length: F64) -> Bool {
-  spare = window_length - length
-  min(spare, 0.0) - slack < start < max(spare, 0.0) + slack
+fn is_within(start: F64, length: F64, screen_length: F64) -> Bool {
+  -slack < start and start + length < screen_length + slack
 }
