@@ -34,6 +34,22 @@ def a_stage_that_cannot_fit_waits_until_the_pinch_is_undone(tab):
         tab.expect("isOnScreen(find('#stage')) && !notice() && record().looks_used == 1")
 
 
+def a_pinched_stage_that_can_fit_is_brought_onto_the_screen(tab):
+    for factor in [1.15, 1.2]:
+        tab.open(NEW, 1280, 800)
+        tab.pinch(factor, 1100, 700)
+        tab.press("n")
+        tab.expect("isOnScreen(find('#stage'))")
+        assert tab.is_storm_moving()
+
+        tab.scroll(100, 100)
+        assert not tab.is_storm_moving()
+        tab.expect("notice().includes('Go back to it')")
+        tab.click("Go back to it")
+        tab.expect("isOnScreen(find('#stage')) && record().looks_used == 1")
+        assert tab.is_storm_moving()
+
+
 def a_storm_moves_just_while_all_of_the_stage_is_on_the_screen_and_else_says_why(tab):
     dice, notices = random.Random(1), set()
     for width, height in WINDOWS:
@@ -60,3 +76,4 @@ def a_storm_moves_just_while_all_of_the_stage_is_on_the_screen_and_else_says_why
 with open_tab() as tab:
     a_storm_moves_just_while_all_of_the_stage_is_on_the_screen_and_else_says_why(tab)
     a_stage_that_cannot_fit_waits_until_the_pinch_is_undone(tab)
+    a_pinched_stage_that_can_fit_is_brought_onto_the_screen(tab)
