@@ -73,7 +73,25 @@ def a_storm_moves_just_while_all_of_the_stage_is_on_the_screen_and_else_says_why
     assert len(notices) == 3, notices
 
 
+def starting_or_going_back_shows_all_of_the_stage_however_tightly_it_fits(tab):
+    dice = random.Random(2)
+    for width, height in [(390, 660), (844, 340), (700, 560), (900, 600)] * 2:
+        tab.open(NEW, width, height)
+        most = tab.ask("Math.min(visualViewport.width / find('#stage').offsetWidth, visualViewport.height / find('#stage').offsetHeight)")
+        tab.pinch(most - dice.uniform(0.005, 0.05), dice.randrange(width - 20), dice.randrange(height - 20))
+        tab.scroll(0, dice.choice([-900, 900]))
+        assert stage_fits(tab)
+        tab.press("n")
+        tab.expect("isOnScreen(find('#stage')) && !notice()")
+        for way in [-1, 1]:
+            tab.scroll(200 * way, 200 * way)
+            if not tab.ask("isOnScreen(find('#stage'))"):
+                tab.click("Go back to it")
+            tab.expect("isOnScreen(find('#stage')) && !notice()")
+
+
 with open_tab() as tab:
+    starting_or_going_back_shows_all_of_the_stage_however_tightly_it_fits(tab)
     a_storm_moves_just_while_all_of_the_stage_is_on_the_screen_and_else_says_why(tab)
     a_stage_that_cannot_fit_waits_until_the_pinch_is_undone(tab)
     a_pinched_stage_that_can_fit_is_brought_onto_the_screen(tab)
