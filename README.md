@@ -27,6 +27,7 @@ Chromium.
 - A storm may be watched twice in all, over reloads and in all tabs together. A look is used as soon
   as it begins, and after both the storm comes back frozen, to be answered as usual. Examples and
   replays use none. A tab can't play its storm again once another has answered it or started over.
+- Starting a storm brings the whole stage onto the screen if it can fit, pinched or not.
 - A storm plays only while the whole stage is on the screen. Otherwise it waits, and says so on the
   screen, even on a pinched page. Then it goes on from where it stopped, and uses no further look.
   If the stage is scrolled away, a button takes you back to it. If it can't fit, you're told to zoom

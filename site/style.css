@@ -60,9 +60,6 @@ aside { display: grid; gap: 1rem }
   border-radius: 14px;
   background: var(--night);
   box-shadow: 0 0 0 1px var(--line);
-
-  /* The strip under it is scrolled into view too, as far as there's room beside the least stage. */
-  scroll-margin-bottom: clamp(0rem, 100dvh - 13.5rem, 4rem);
 }
 
 .stage canvas { position: absolute; inset: 0; width: 100%; height: 100% }

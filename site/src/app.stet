@@ -53,7 +53,7 @@ view Page() {
       </button>
     </header>
     <main>
-      <div class="theater">
+      <div id="theater">
         <Stage/>
         <Controls/>
       </div>

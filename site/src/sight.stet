@@ -8,7 +8,9 @@ const slack = 1.0
 // When the stage was last brought into sight, in milliseconds on the clock that stamps events.
 pub var brought_at = 0.0
 
+// The strip under the stage comes too, as far as there's room for it once the stage is all there.
 pub fn bring_stage() {
+  Window.scroll_into_view("theater")
   Window.scroll_into_view("stage")
   @brought_at = window.performance.now()
 }

@@ -52,7 +52,9 @@ pub view Stage() {
       aria-label="Hail falls on an ice citadel"
       on.mount={await keep_hail_painted(element)}
       on.pointerdown={
-        if event.button == 0 and aim_of(event).stone() is some(stone) { presses.begin(event, stone: stone) }
+        if event.button == 0 and aim_of(event).stone() is some(stone) {
+          presses.begin(event, stone: stone)
+        }
       }
       on.pointermove={@hover = aim_of(event)}
       on.pointerleave={@hover = none}
