@@ -32,6 +32,8 @@ Chromium.
   screen, even on a pinched page. Then it goes on from where it stopped, and uses no further look.
   If the stage is scrolled away, a button takes you back to it. If it can't fit, you're told to zoom
   out or enlarge the window, and once it can, it's scrolled onto the screen for you.
+- If the browser's graphics are reset, whatever was on the stage is painted again as soon as the
+  browser can draw. A storm waits until then, and says so.
 - Each kind of cheat has its own level, from 1 to 10. A cheat strays by at least five stone widths
   at level 1, and by a little over half of one at level 10. A catch on the first look climbs two
   levels until you first miss that kind, and one after that. A miss drops one.

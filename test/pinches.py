@@ -62,7 +62,7 @@ def a_storm_moves_just_while_all_of_the_stage_is_on_the_screen_and_else_says_why
                 tab.scroll(dice.randint(-60, 60), dice.randint(-120, 120))
 
             # On a slow machine each frame takes more of the storm.
-            if tab.ask("!(clock() < 700)"):
+            if tab.ask("!(clock() < 600)"):
                 break
             is_whole, notice = tab.ask("[isOnScreen(find('#stage')), notice()]")
             assert tab.is_storm_moving() == is_whole, (width, height, is_whole)

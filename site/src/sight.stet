@@ -20,25 +20,30 @@ pub fn screen() -> VisualViewport {
   window.visual_viewport else panic("a page that's drawn has a viewport")
 }
 
-// What keeps some of the stage from the player.
-pub type Obstacle = scrolled_away | too_large
+// What keeps some of the stage from the player. It's blank while the browser's graphics are reset.
+pub type Obstacle = scrolled_away | too_large | blank
 
-// This is none if all of the stage is on the screen.
+// This is none if all of the stage can be seen.
 pub fn obstacle() -> Obstacle? {
   stage = page.rect("#stage") else return :scrolled_away
   seen = screen()
-  if is_within(stage.x - seen.offset_left, stage.width, seen.width)
-      and is_within(stage.y - seen.offset_top, stage.height, seen.height) {
-    return none
+  is_on_screen = is_within(stage.x - seen.offset_left, stage.width, seen.width)
+    and is_within(stage.y - seen.offset_top, stage.height, seen.height)
+
+  if not is_on_screen {
+    can_fit = stage.width <= seen.width and stage.height <= seen.height
+    return if can_fit { :scrolled_away } else { :too_large }
   }
 
-  if stage.width <= seen.width and stage.height <= seen.height {
-    :scrolled_away
-  } else {
-    :too_large
-  }
+  is_blank = is_lost(document.element("canvas#scenery")) or is_lost(document.element("canvas#hail"))
+  if is_blank { :blank } else { none }
 }
 
 fn is_within(start: F64, length: F64, screen_length: F64) -> Bool {
   -slack < start and start + length < screen_length + slack
+}
+
+fn is_lost(canvas: HTMLCanvasElement?) -> Bool {
+  pen = canvas?.get_context("2d") else return true
+  pen.is_context_lost() catch _ { false }  // An older browser has no such call.
 }

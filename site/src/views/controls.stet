@@ -10,7 +10,12 @@ import ../storm { stone_count }
 pub view Controls() {
   <div class="controls">
     if game.is_frozen {
-      <div class="lineup" role="group" aria-label="The stones, from left to right" on.pointerdown={presses.begin(event)}>
+      <div
+        class="lineup"
+        role="group"
+        aria-label="The stones, from left to right"
+        on.pointerdown={presses.begin(event)}
+      >
         for number in 1..=stone_count {
           <button aria-label="Stone {number}" on.click={presses.click_number(event, number)}>
             "{number}"

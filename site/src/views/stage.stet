@@ -34,9 +34,13 @@ live last_labels = if game.stage is :review(review) {
   none
 }
 
+// A reset of the browser's graphics wipes the canvases. This counts the times that one came back.
+var restorations = 0
+
 // Everything that a picture depends on. It's painted again only when this changes.
 data Look {
   scene_count: Int,
+  restorations: Int,
   pixels_wide: Int,
   shot: Camera,
   clock: F64 = 0.0,
@@ -75,11 +79,13 @@ fn Aim.stone(self) -> StoneIndex? {
 }
 
 fn keep_scenery_painted(canvas: HTMLCanvasElement) {
+  canvas.on_contextrestored(_ => @restorations += 1)
   var painted: Look? = none
   loop {
     _ = await Window.next_frame()
     look = Look {
       scene_count: game.scene_count,
+      restorations: @restorations,
       pixels_wide: pixels_across(canvas),
       shot: game.framing.camera,
     }
@@ -91,12 +97,14 @@ fn keep_scenery_painted(canvas: HTMLCanvasElement) {
 }
 
 fn keep_hail_painted(canvas: HTMLCanvasElement) {
+  canvas.on_contextrestored(_ => @restorations += 1)
   var painted: Look? = none
   loop {
     _ = await Window.next_frame()
     game.set_stage_width(canvas.client_width)
     look = Look {
       scene_count: game.scene_count,
+      restorations: @restorations,
       pixels_wide: pixels_across(canvas),
       shot: game.framing.camera,
       clock: game.clock,

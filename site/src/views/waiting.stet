@@ -43,6 +43,7 @@ pub view Waiting() {
         :too_large => <p>
           "The storm is waiting. Zoom out or enlarge the window, so that all of it fits."
         </p>
+        :blank => <p>"The storm is waiting until the browser can draw it again."</p>
       }
     }
   </div>
