@@ -86,6 +86,7 @@ body:has(.hunting) :is(.toasts, .floating-panel, #notices) { visibility: hidden 
 }
 
 .waiting > * {
+  max-width: 100%;
   height: auto;
   min-height: 2.75rem;
   white-space: normal;

@@ -53,6 +53,15 @@ test "a storm that's waiting says so in the window, and offers a way back" {
   expect not is_stage_shown(tab, 660) and not tab.is_visible(offer)
 }
 
+test "the words about waiting fit a window that's narrower than one line of them" {
+  tab = open_with(fresh, width: 240, height: each(400, 120))
+  tab.press("n")
+  tab.press("end")
+  wait(200ms)
+  words = tab.bounding_box(css(".waiting > *"))
+  expect words.x >= 0.0 and words.x + words.width <= 240.0 and words.y >= 0.0
+}
+
 // All of the stage is in the window, to the nearest pixel.
 fn is_stage_shown(tab: BrowserTab, down: Int) -> Bool {
   box = tab.bounding_box(css("#stage"))
