@@ -33,8 +33,8 @@ claim never uses Storage.set except [
 // Only a storm that's being put on the stage uses a look.
 claim never uses record.Record.use_look except [scene.Hunt.next, scene.Hunt.second_look]
 
-// A pointer's pick always goes by way of the check that it was a click or a tap.
-claim never uses game.accuse except [presses.pick_stone, game.accuse_number]
+// Only a key, or a press that was checked to be a click or a tap, picks a stone.
+claim never uses game.accuse except [presses.pick_stone, presses.click_number, keys.press]
 
 view Page() {
   live sound_label = if sound.is_muted { "Turn the sound on" } else { "Turn the sound off" }
