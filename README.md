@@ -9,6 +9,7 @@ Chromium.
 
     stet run --watch    # serves it at http://127.0.0.1:8080, and needs Node 22.15 or later
     stet test           # the page's tests need Chromium
+    stet test --scripts # also pinches the page and resets its graphics, and needs Python 3
     stet prove
     stet release        # writes the site to site/dist
 
@@ -97,6 +98,13 @@ the same headline, watches and points.
   sharply a player's catches fall off as the levels rise. Over eight watches, made-up equal players
   got one 8% of the time if they caught 89% at level 3 and 22% at level 7, but 36% of the time if
   they caught 76% and 35%.
+- The page goes by what the browser says is on the screen. It can't tell if another window covers
+  the stage, or the system's magnifier leaves some of it out. An edge may be out by under a pixel.
+- The stage doesn't shrink to fit a window that's under about 216 pixels high, so a storm waits
+  there. Its look is used as it begins all the same, and a reload doesn't give that back.
+- A storm can move on for a frame or so before the browser notices that its graphics were reset. A
+  browser that never reports a reset isn't waited for, and one that never draws again needs a
+  reload.
 - A link to your own unanswered storm plays as a friend's in a browser without your record.
 - A link holds a seed, and not the storm, so it relies on seeds dealing the rounds that they always
   have. Someone who reads this code can work out the cheat from it.
@@ -136,7 +144,7 @@ has to stray.
   960 by 720 scene, and at least two and a half stone widths from the center of any other stone. It
   makes no other bounce in that time. It never starts in the storm's first second or its last. No
   stone crosses a side of the scene, and each is below its top when the storm freezes. This is all
-  about the scene, and not the screen: a pinch or a very small window can hide the cheat.
+  about the scene. That the scene is on the screen while a storm plays is only tested.
 - **A round is rejected if the false path stays too close to the honest one.** Within those 0.4
   seconds, the cheat gets at least its level's distance from where it should be at that moment, and
   no more than 1.2 times that. The honest path is that of the same stone, moving by `step`.
@@ -193,6 +201,8 @@ reading.stet, words.stet, picking.stet, sheet.stet, parting.stet and app.stet:
   wide, and so is that the labels are painted where they were laid out.
 - **Moving a point of the honest path aside leaves its height as it was.**
 - **Describing a violation never panics.**
+- **A stone is picked only by the shortcuts, or by the code that checks clicks and taps.** That
+  those checks are right is only tested.
 - **Only beginning a look, answering a storm, starting over and muting write to the browser's
   storage,** and the page starts over only after a yes in a dialog.
 
@@ -221,11 +231,14 @@ keeps a frozen storm from playing.
   same storm.
 - That the page keeps the view clear. The stage is scrolled into the window when a storm starts, on
   screens from 320 pixels wide, and notices are hidden until it's answered. It waits if the tab is
-  hidden or the stage is scrolled away, slows down if frames are few, and no key starts it behind a
-  dialog.
+  hidden or any of the stage is off the screen, slows down if frames are few, and no key starts it
+  behind a dialog.
+- That only a tap or a click picks, and not in a storm's first half second, and that swipes scroll.
+- By the scripts in test/, that on a pinched page the stage is brought back and the words about
+  waiting can be read, and that the picture comes back after the graphics are reset.
 
 Which knocks make a sound is tested, but nobody has listened to them, or played the levels by eye.
-No test pinches the page or swipes over the stage, and REVIEWS.md has a bug in each.
+Touches, pinches and resets were all emulated in Chromium, and no pen or real phone was tried.
 
 ## Where things are
 
@@ -234,8 +247,9 @@ physics, storm, violation, referee, round and dealer. promises says what the cla
 link writes a storm as a code, record has the levels and the looks, and scene joins a round to the
 record. points adds up the answers, finding judges the points, and reading puts that into rows and
 words. replay frames a replay, parting moves its honest path, and labels fills a sheet with its
-words. game.stet has the state, sight.stet asks where the stage is, address.stet puts a code in the
-page's address, copier.stet copies a link, paint/ draws on the canvases, and views/ has the markup.
+words. game.stet has the state, sight.stet asks whether the stage can be seen and brings it back,
+presses.stet tells a tap from a swipe, address.stet puts a code in the page's address, copier.stet
+copies a link, paint/ draws on the canvases, and views/ has the markup.
 
 The page uses Stet's look, icons, dialog, toasts, tooltips, shortcuts and data_table. It leaves out
 extra/zoomable, which lets a person pan and pinch a finished picture. Here the page aims the camera

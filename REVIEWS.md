@@ -1,5 +1,7 @@
 # Reviews
 
+Bugs 1 to 4 have since been fixed, and a storm no longer plays with any of its stage off the screen.
+
 ## 2027-01-09, at 29043e8
 
 Two bugs, both in how the page meets a finger or a pinch. None was found in the rounds, the links or
