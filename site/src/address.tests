@@ -1,16 +1,19 @@
 import json
 import test_tabs { BrowserTab, css, wait }
 import ./helpers {
-  after_answers, clock_of, heading, next_round, open_link, open_with, press_at, saved_in,
-  wait_for_freeze,
+  after_answers, clock_of, heading, main_button, next_round, open_link, open_with, press_at,
+  saved_in, wait_for_freeze,
 }
 import ./physics { position_at }
-import ./record { Record }
+import ./record { Outcome, Record }
 
 with test_tabs
 
 // Its first two storms are wrong angles. The first one's cheat wears 2, and begins at 1.9 seconds.
 const fresh = Record { seed: 11 }
+
+const known_link = "/?storm=1c943fe1349cd3efea31c52d2a"
+expect known_link == link_to_next(fresh)
 
 const last_look = "This is your last look at this storm."
 const bad_link = "That link couldn't be read."
@@ -130,4 +133,41 @@ test "a friend's storm and the player's own, in two tabs at once, leave each oth
   friends.press("2")
   expect heading(friends) == "Caught it" and saved_in(own) == answered
   expect answered.outcomes.map(it => it.is_caught and not it.is_second_look) == [true]
+}
+
+test "a friend's storm is still offered after starting over, and leaves the new record alone" {
+  set_time_limit(120s)
+  caught = Outcome { kind: :slow_fall, level: 1, is_caught: true }
+  tab = open_link(known_link, saved: Record { seed: 4, outcomes: [caught] })
+  expect tab.texts(css(".controls"))
+    == ["Your friend's storm hasn't begun. Every stone in this one is honest."]
+  tab.click("Start over")
+  tab.click("Forget them")
+  expect heading(tab) == "A friend's storm"
+  tab.click("Watch it")
+  wait_for_freeze()
+  tab.press("2")
+  expect heading(tab) == "Caught it"
+  expect saved_in(tab).outcomes.is_empty() and saved_in(tab).looks_used == 0
+}
+
+test "a link to the player's own storm outlasts an example, and goes once they go back to it" {
+  tab = open_link(known_link, saved: Record { ..fresh, looks_used: 1 })
+  tab.click("Show an example: Falls too slowly")
+  expect main_button(tab) == "Go back to your storm" and tab.address() == known_link
+  tab.press("n")
+  expect tab.is_visible(last_look) and tab.address() == "/"
+}
+
+test "a link may be in capitals and among other parameters, and a newcomer's watch is yet to begin" {
+  set_time_limit(120s)
+  tab = open_link("/?from=chat&storm=1C943FE1349CD3EFEA31C52D2A")
+  expect heading(tab) == "A friend's storm"
+  tab.click("Watch it")
+  wait_for_freeze()
+  tab.press("2")
+  expect heading(tab) == "Caught it" and main_button(tab) == "Next storm"
+  tab.click("Show an example: Falls too slowly")
+  expect main_button(tab) == "Begin the watch"
+  expect tab.stored_keys(:local).is_empty() and tab.stored_keys(:session).is_empty()
 }

@@ -113,6 +113,8 @@ pub fn press_cheat(tab: BrowserTab) {
 
 pub fn heading(tab: BrowserTab) -> Text { tab.texts(css(".prompt h2")).join("") }
 
+pub fn main_button(tab: BrowserTab) -> Text { tab.texts(css(".prompt .primary")).join("") }
+
 // The last moment of the replay of this record's next storm, once this stone has been picked.
 pub fn finished_replay(saved: Record, number: Int, across: Int, down: Int) -> BrowserTab {
   tab = open_with(Record { ..saved, looks_used: 2 }, width: across, height: down)

@@ -4,8 +4,9 @@ import test_tabs { BrowserTab, css, wait }
 import ./dice { roll }
 import ./helpers {
   after_answers, cheat_in_window, clock_of, culprit_number, next_round, finger_down_at,
-  finger_move_to, heading, in_window, middle_of, open_with, saved_in, wait_for_freeze,
+  finger_move_to, heading, in_window, middle_of, on_canvas, open_with, saved_in, wait_for_freeze,
 }
+import ./physics { storm_ticks }
 import ./record { Record }
 import ./vector { Vector }
 
@@ -279,5 +280,18 @@ test "a key picks at once, whether it's the number's own or Enter on its button"
   tab = open_with(Record { ..fresh, looks_used: 2 })
   tab.press("n")
   if each(true, false) { tab.press("2") } else { tab.press_in("Stone 2", "enter") }
+  expect heading(tab) == "Caught it"
+}
+
+test "a right click on the cheat picks nothing, though a left one there does" {
+  tab = open_with(Record { ..fresh, looks_used: 2 })
+  tab.press("n")
+  wait(1s)
+  cheat = on_canvas(tab, next_round(fresh).false_flight()[storm_ticks].position)
+  tab.point_at(css("#hail"), cheat.x, cheat.y)
+  tab.right_click(css("#hail"))
+  expect heading(tab) == "Which one cheated?" and saved_in(tab).outcomes.is_empty()
+  tab.pointer_down()
+  tab.pointer_up()
   expect heading(tab) == "Caught it"
 }

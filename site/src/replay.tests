@@ -120,6 +120,16 @@ test "the replay runs five times slower, and can be paused, moved and run again"
   expect saved_in(tab).outcomes.size == 1
 }
 
+test "the replay waits for the camera, unless the player has asked for less motion" {
+  wants_less_motion = each(true, false)
+  tab = open_with(Record { ..fresh, looks_used: 2 })
+  tab.set_reduced_motion(wants_less_motion)
+  tab.press("n")
+  tab.press("2")
+  wait(600ms)
+  expect (tab.value(slider) != "0") == wants_less_motion
+}
+
 test "the next storm can begin in the middle of a replay, and has the whole scene" {
   tab = after_a_miss()
   wait(2s)

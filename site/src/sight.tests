@@ -131,3 +131,13 @@ test "in a window that's too small for the stage, a storm waits until the window
   wait_for_freeze()
   expect heading(tab) == "Which one cheated?" and saved_in(tab).looks_used == 1
 }
+
+test "a storm that comes back frozen doesn't wait, even in a window that's too small for it" {
+  tab = open_with(Record { seed: 11, looks_used: 2 }, width: 640, height: 160)
+  tab.press("n")
+  wait(200ms)
+  expect heading(tab) == "Which one cheated?" and not is_stage_shown(tab, 160)
+  expect tab.count(css(".waiting > *")) == 0
+  tab.press("1")
+  expect heading(tab) == "It got away"
+}

@@ -107,6 +107,19 @@ test "a friend's storm keeps its level, and doesn't end a watch that has one sto
   expect not friend.is_visible(role(:button, "Your reading"))
 }
 
+test "the verdict says that a kind stays where it is, at the lowest level and at the highest" {
+  set_time_limit(120s)
+  (catches, verdict, consequence) = each(
+    (0, "It got away", "This kind stays at level 1."),
+    (24, "Caught it", "This kind stays at level 10, the subtlest there is."),
+  )
+  tab = open_with(after_catches(11, catches))
+  tab.press("n")
+  wait_for_freeze()
+  tab.press("1")
+  expect heading(tab) == verdict and tab.is_visible(consequence)
+}
+
 test "there's no link to copy on the first screen, for an example or while the hail falls" {
   set_time_limit(120s)
   tab = open_with(fresh)

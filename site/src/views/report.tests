@@ -1,6 +1,7 @@
 import test_tabs { BrowserTab, css, open_tab, role, wait }
 import ../helpers {
-  after_answers, culprit_number, heading, next_round, open_with, saved_in, wait_for_freeze,
+  after_answers, culprit_number, heading, main_button, next_round, open_with, saved_in,
+  wait_for_freeze,
 }
 import ../record { Record }
 
@@ -45,6 +46,18 @@ test "the twelfth storm leads to the reading, and from there to the next watch" 
   tab.click("Keep watching")
   expect not tab.is_visible(role(:dialog)) and heading(tab) == "Watch the hail"
   expect tab.is_visible("Watch 2, storm 1 of 12") and tab.is_disabled("Your reading")
+}
+
+test "the main button offers the reading for as long as the twelfth verdict is on the stage" {
+  tab = open_with(Record { ..played(11), looks_used: 2 })
+  tab.press("n")
+  tab.press("1")
+  tab.press("n")
+  expect tab.is_visible(role(:dialog, "Your reading"))
+  tab.click("Close")
+  expect main_button(tab) == "See your reading"
+  tab.click("Show an example: Falls too slowly")
+  expect main_button(tab) == "Next storm" and tab.is_visible("Watch 2, storm 1 of 12")
 }
 
 test "the reading ranks the kinds by points, and leaves out a watch that's under way" {
