@@ -1,6 +1,7 @@
 // Steps for the page's tests. A test chooses its storms by saving a record before the page opens.
 import json
 import test_tabs { BrowserTab, css, open_blank_tab, wait }
+import ./copier { Copier }
 import ./dealer
 import ./physics { position_at, storm_ticks }
 import ./record { Record }
@@ -127,4 +128,11 @@ pub fn finished_replay(saved: Record, number: Int, across: Int, down: Int) -> Br
 
 pub fn stage_width(tab: BrowserTab) -> Int {
   tab.bounding_box(css("#hail")).width.round().to_int_clamped()
+}
+
+// A clipboard that copies nothing.
+pub data Refusing {}
+
+pub Refusing is Copier {
+  fn write(self, _text: Str) -> Copier.write { :refused }
 }

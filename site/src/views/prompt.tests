@@ -1,6 +1,6 @@
 import test_tabs { BrowserTab, css, role, wait }
 import ../helpers {
-  after_answers, clock_of, heading, next_round, open_link, open_with, press_at, saved_in,
+  Refusing, after_answers, clock_of, heading, next_round, open_link, open_with, press_at, saved_in,
   wait_for_freeze,
 }
 import ../physics { position_at }
@@ -133,12 +133,6 @@ test "there's no link to copy on the first screen, for an example or while the h
   _ = copy_link(tab)
   tab.click("Watch once more")
   expect not tab.is_visible("Copy link") and not tab.is_visible(was_copied)
-}
-
-type Refusing {}
-
-Refusing is Copier {
-  fn write(self, _text: Str) -> Copier.write { :refused }
 }
 
 test "if the browser refuses to copy, the page says so" with Copier = Refusing {} {

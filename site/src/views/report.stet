@@ -3,6 +3,7 @@ import icons { Icon }
 import extra/data_table
 import widgets/dialog
 import widgets/toasts
+import ../copier { Copier }
 import ../game
 import ../level { top_level }
 import ../points { most_watches }
@@ -37,7 +38,7 @@ pub view Report() {
 }
 
 fn copy_reading(latest: Reading) {
-  if await Clipboard.write(latest.to_share()) {
+  if (await Copier.write(latest.to_share())) is :copied {
     toasts.show("Your reading is on the clipboard.", kind: :success)
   } else {
     toasts.show("This browser wouldn't copy it.", kind: :error)

@@ -1,6 +1,6 @@
 import test_tabs { BrowserTab, css, open_tab, role, wait }
 import ../helpers {
-  after_answers, culprit_number, heading, main_button, next_round, open_with, saved_in,
+  Refusing, after_answers, culprit_number, heading, main_button, next_round, open_with, saved_in,
   wait_for_freeze,
 }
 import ../record { Record }
@@ -174,6 +174,14 @@ test "the reading can be copied, and closed" {
     """
   tab.click("Close")
   expect not tab.is_visible(role(:dialog))
+}
+
+test "if the browser refuses to copy the reading, the page says so" with Copier = Refusing {} {
+  tab = open_with(played(12))
+  tab.click("Your reading")
+  tab.click("Copy to share")
+  expect tab.is_visible("This browser wouldn't copy it.")
+  expect not tab.is_visible("Your reading is on the clipboard.")
 }
 
 test "starting over asks first, and then forgets everything" {
