@@ -1,12 +1,14 @@
 // The state of the game, and all that changes it.
 import random
-import storage
 import ./address
 import ./camera { Camera }
 import ./clatter
+import ./dice { new_seed }
 import ./link { Recipe }
+import ./opened_link
 import ./physics { storm_ticks, ticks_a_second }
 import ./picking
+import ./player
 import ./record { Record, storms_a_watch }
 import ./replay { Framing }
 import ./scene { Hunt, Review, Scene }
@@ -22,18 +24,6 @@ const freeze = F64(storm_ticks)
 const longest_frame_ms = 50.0
 
 const glide_seconds = 0.9
-
-var first_seed = new_seed()
-live saved = storage.slot("record", Record { seed: @first_seed })
-pub live history = @saved.value
-pub live is_record_unreadable = @saved.is_unreadable
-
-// The code in the link that opened the page. It's forgotten once any storm begins.
-var link_code = address.code()
-live linked = if @link_code is some(code) { Recipe.from_code(code) } else { none }
-pub live is_link_unreadable = @link_code is not none and @linked is none
-pub live is_link_own = @linked is some(recipe) and @history.is_waiting_for(recipe)
-pub live is_link_friends = @linked is not none and not @is_link_own
 
 pub var stage = new_lobby()
 
@@ -59,11 +49,10 @@ pub live resting_framing = if @is_close_up { @near } else { @far }
 
 pub live is_hunting = @stage is :hunt(_)
 
-pub live is_friends_verdict =
-  @stage is :review(review) and review.answer is some(answer) and answer.ticket is none
-
 pub live is_frozen = @is_hunting and @clock >= freeze
-pub live can_look_again = @is_frozen and @stage is :hunt(hunt) and hunt.has_second_look(@history)
+
+pub live can_look_again =
+  @is_frozen and @stage is :hunt(hunt) and hunt.has_second_look(player.history)
 
 // The storm that a link may be copied to. There's none while the hail falls.
 pub live storm_to_send = if @is_hunting and not @is_frozen { none } else { @stage.recipe() }
@@ -74,18 +63,34 @@ pub live reason_to_wait = if @is_hunting and not @is_frozen { @obstacle } else {
 pub live is_falling = @is_hunting and not @is_frozen and @obstacle is none
 
 // The storm that's on the stage, or else the one that comes next, counting from 0.
-pub live storm_number: Size = @stage.ticket()?.number else @history.outcomes.size
+pub live storm_number: Size = @stage.ticket()?.number else player.history.outcomes.size
 
 pub var is_report_open = false
-pub live can_open_report = not @is_hunting and @history.outcomes.size >= storms_a_watch
+pub live can_open_report = not @is_hunting and player.history.outcomes.size >= storms_a_watch
 
 // Whether the storm that's being replayed was the last of its watch.
-pub live has_ended_watch = @stage is :review(review)
+live has_ended_watch = @stage is :review(review)
   and review.answer?.next_level is not none
-  and @history.outcomes.size == @storm_number + 1
-  and @history.outcomes.size % storms_a_watch == 0
+  and player.history.outcomes.size == @storm_number + 1
+  and player.history.outcomes.size % storms_a_watch == 0
 
-fn new_seed() -> u32 { u32(Random.below(1 << 32)) }
+live is_friends_verdict =
+  @stage is :review(review) and review.answer is some(answer) and answer.ticket is none
+
+// Where the main button leads. What it does and what it says both follow from this.
+pub type Onward = reading | friends_storm(Recipe) | own_linked_storm | first_storm | next_storm
+
+pub live onward: Onward = if @has_ended_watch {
+  :reading
+} else if opened_link.standing is :friends(recipe) {
+  :friends_storm(recipe)
+} else if opened_link.standing is :own {
+  :own_linked_storm
+} else if player.history.outcomes.is_empty() and not @is_friends_verdict {
+  :first_storm
+} else {
+  :next_storm
+}
 
 fn new_lobby() -> Scene {
   var rng = random.new(new_seed())
@@ -105,24 +110,23 @@ fn show(take next: Scene, from: F64) {
 
 pub fn next_storm() {
   if @is_hunting { return }
-  hunt = @saved.change(it => Hunt.next(edit it))
+  hunt = player.change_record(it => Hunt.next(edit it))
   from = if hunt.showing == :frozen { freeze } else { 0.0 }
-  @link_code = none
+  opened_link.forget()
   address.drop_code()
   show(:hunt(hunt), from)
 }
 
-fn watch_link() {
-  recipe = @linked else return
-  hunt = Hunt.from_link(recipe, @history) else return
-  @link_code = none
+fn watch_link(recipe: Recipe) {
+  hunt = Hunt.from_link(recipe, player.history) else return
+  opened_link.forget()
   show(:hunt(hunt), 0.0)
 }
 
 // A friend's storm is played against a copy of the record, so that nothing at all is saved.
 fn with_record<R: Owned>(hunt: Hunt, play: pure fn(edit Record) -> R) -> R {
-  if hunt.ticket is not none { return @saved.change(play) }
-  var unsaved = copy @history
+  if hunt.ticket is not none { return player.change_record(play) }
+  var unsaved = copy player.history
   play(edit unsaved)
 }
 
@@ -175,19 +179,16 @@ pub fn toggle_close_up() { @is_close_up = not @is_close_up }
 pub fn open_report() { @is_report_open = @can_open_report }
 pub fn close_report() { @is_report_open = false }
 
-// What the main button does.
 pub fn go_on() {
-  if @has_ended_watch {
-    open_report()
-  } else if @is_link_friends {
-    watch_link()
-  } else {
-    next_storm()
+  match @onward {
+    :reading => open_report()
+    :friends_storm(recipe) => watch_link(recipe)
+    :own_linked_storm | :first_storm | :next_storm => next_storm()
   }
 }
 
 pub fn start_over() {
-  @saved.set(Record { seed: new_seed() })
+  player.forget_record()
   show(new_lobby(), 0.0)
 }
 

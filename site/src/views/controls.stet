@@ -2,6 +2,7 @@
 // cheat.
 import icons { Icon }
 import ../game
+import ../opened_link
 import ../physics { storm_ticks }
 import ../presses
 import ../replay
@@ -33,7 +34,7 @@ pub view Controls() {
         first={replay.first_tick(review.round)}
         last={replay.last_tick(review.round)}
       />
-    } else if game.is_link_friends {
+    } else if opened_link.standing is :friends(_) {
       <p class="muted">"Your friend's storm hasn't begun. Every stone in this one is honest."</p>
     } else {
       <p class="muted">"Every stone in this storm is honest. Get a feel for how they move."</p>

@@ -3,6 +3,8 @@ import ../address
 import ../copier { Copier }
 import ../game
 import ../link { Recipe }
+import ../opened_link
+import ../player
 import ../scene { Hunt, Review }
 import ../words
 
@@ -10,9 +12,11 @@ pub view Prompt() {
   <section class="prompt">
     <div role="status">
       match game.stage {
-        :lobby(_) if game.is_link_friends => <Invitation/>
-        :lobby(_) if game.is_link_own => <OwnLink/>
-        :lobby(_) => <Welcome/>
+        :lobby(_) => match opened_link.standing {
+          :friends(_) => <Invitation/>
+          :own => <OwnLink/>
+          :no_link | :unreadable => <Welcome/>
+        }
         :hunt(hunt) => <Instructions hunt={hunt}/>
         :review(review) => <Verdict review={review}/>
       }
@@ -20,16 +24,13 @@ pub view Prompt() {
     <footer>
       if not game.is_hunting {
         <button class="primary" autofocus on.click={game.go_on()}>
-          if game.has_ended_watch {
-            "See your reading"
-          } else if game.is_link_friends {
-            if game.stage is :lobby(_) { "Watch it" } else { "Watch your friend's storm" }
-          } else if game.is_link_own {
-            "Go back to your storm"
-          } else if game.history.outcomes.is_empty() and not game.is_friends_verdict {
-            "Begin the watch"
-          } else {
-            "Next storm"
+          match game.onward {
+            :reading => "See your reading"
+            :friends_storm(_) if game.stage is :lobby(_) => "Watch it"
+            :friends_storm(_) => "Watch your friend's storm"
+            :own_linked_storm => "Go back to your storm"
+            :first_storm => "Begin the watch"
+            :next_storm => "Next storm"
           }
         </button>
       } else if game.can_look_again {
@@ -89,10 +90,10 @@ view OwnLink() {
 }
 
 view Unreadable() {
-  if game.is_link_unreadable {
+  if opened_link.standing is :unreadable {
     <p class="remark">"That link couldn't be read."</p>
   }
-  if game.is_record_unreadable {
+  if player.is_record_unreadable {
     <p class="remark">"Your saved record couldn't be read, so play starts afresh."</p>
   }
 }
@@ -101,7 +102,7 @@ view Instructions(hunt: Hunt) {
   if game.is_frozen {
     <h2>"Which one cheated?"</h2>
     <p>"Click it, or press its number. If you aren't sure, go with your gut."</p>
-    if hunt.ticket is some(ticket) and not game.history.is_due(ticket) {
+    if hunt.ticket is some(ticket) and not player.history.is_due(ticket) {
       <p class="remark">"Your record has moved on in another tab."</p>
     } else if not game.can_look_again {
       <p class="remark">"Both looks at this storm are used."</p>

@@ -6,6 +6,7 @@ import widgets/toasts
 import ../copier { Copier }
 import ../game
 import ../level { top_level }
+import ../player
 import ../points { most_watches }
 import ../reading { Reading }
 import ../record { Outcome }
@@ -13,7 +14,7 @@ import ../words
 import ./senses { Sketch }
 
 pub view Report() {
-  live latest = Reading.of(game.history)
+  live latest = Reading.of(player.history)
   live watches = @latest.last_watch.with_noun("watch", "watches")
 
   <dialog.Dialog class="report" aria-label="Your reading" on.close={game.close_report()}>

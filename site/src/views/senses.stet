@@ -3,6 +3,7 @@ import icons { Icon }
 import widgets/dialog
 import ../game
 import ../level { top_level }
+import ../player
 import ../record { Outcome, storms_a_watch }
 import ../violation { Kind }
 import ../words
@@ -13,14 +14,14 @@ pub view Senses() {
       for kind in Kind.all { <Sense kind={kind}/> }
     </ul>
     <footer>
-      if game.history.outcomes.size < storms_a_watch {
+      if player.history.outcomes.size < storms_a_watch {
         <small>"Your reading comes after {storms_a_watch} storms."</small>
       } else {
         <button class="small" disabled={game.is_hunting} on.click={game.open_report()}>
           "Your reading"
         </button>
       }
-      if not game.history.outcomes.is_empty() {
+      if not player.history.outcomes.is_empty() {
         <button class="ghost small" disabled={game.is_hunting} on.click={await ask_to_start_over()}>
           "Start over"
         </button>
@@ -42,7 +43,7 @@ fn ask_to_start_over() {
 }
 
 view Sense(kind: Kind) {
-  live held = record.level_held(game.history.outcomes, kind)
+  live held = record.level_held(player.history.outcomes, kind)
 
   <li>
     <Sketch kind={kind}/>
@@ -51,7 +52,7 @@ view Sense(kind: Kind) {
       <div class="rungs" aria-hidden="true">
         for rung in 1..=top_level { <span class.reached={rung <= @held}></span> }
       </div>
-      <small>"Level {@held} · {words.tally(game.history.outcomes, kind)}"</small>
+      <small>"Level {@held} · {words.tally(player.history.outcomes, kind)}"</small>
     </div>
     <button
       class="ghost icon"
@@ -84,7 +85,7 @@ pub view Sketch(kind: Kind) {
 
 // A dot for each storm of the watch that's on the stage.
 pub view WatchDots() {
-  live answered: List<Outcome> = game.history.watch_of(game.storm_number)
+  live answered: List<Outcome> = player.history.watch_of(game.storm_number)
 
   <div class="watch">
     <span>
