@@ -8,6 +8,7 @@ import ./presses
 import ./record
 import ./scene
 import ./sound
+import ./ticker
 import ./views/controls { Controls }
 import ./views/keys { KeyHints }
 import ./views/prompt { Prompt }
@@ -35,6 +36,8 @@ claim never uses record.Record.use_look except [scene.Hunt.next, scene.Hunt.seco
 
 // Only a key, or a press that was checked to be a click or a tap, picks a stone.
 claim never uses game.accuse except [presses.pick_stone, presses.click_number, keys.press]
+
+task run_ticker { await ticker.run() }
 
 view Page() {
   live sound_label = if sound.is_muted { "Turn the sound on" } else { "Turn the sound off" }

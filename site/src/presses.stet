@@ -3,6 +3,7 @@ import browser
 import ./game
 import ./sight
 import ./storm { StoneIndex }
+import ./theater
 import ./vector { Vector }
 
 // In the screen's pixels, however far the page is pinched.
@@ -65,7 +66,7 @@ pub fn begin(event: PointerEvent, stone: StoneIndex? = none) {
     is_finger,
     start: Vector { x: event.client_x, y: event.client_y },
     time: event.time_stamp,
-    clock: game.clock,
+    clock: theater.clock,
     stone,
   }
 

@@ -1,4 +1,5 @@
 // What can be on the stage, and how a storm gets from the record to the stage and back.
+import random
 import ./citadel { Citadel }
 import ./dealer
 import ./level { Level }
@@ -189,6 +190,11 @@ pub fn Review.is_catch(self) -> Bool { @answer?.ruling == :caught }
 
 // The lobby has honest hail, from which a player learns how the stones should move.
 pub type Scene = lobby(Frozen<Storm>) | hunt(Hunt) | review(Review)
+
+pub fn Scene.new_lobby(seed: Int) -> Scene {
+  var rng = random.new(seed)
+  :lobby(Frozen.of(storm.generate(edit rng)))
+}
 
 pub fn Scene.citadel(self) -> read Citadel {
   match self {

@@ -1,16 +1,17 @@
 // The strip under the stage. Nothing is ever laid over the stage itself, where it could hide a
 // cheat.
 import icons { Icon }
-import ../game
 import ../opened_link
 import ../physics { storm_ticks }
+import ../playback
 import ../presses
 import ../replay
 import ../storm { stone_count }
+import ../theater
 
 pub view Controls() {
   <div class="controls">
-    if game.is_frozen {
+    if theater.is_frozen {
       <div
         class="lineup"
         role="group"
@@ -23,13 +24,13 @@ pub view Controls() {
           </button>
         }
       </div>
-    } else if game.is_hunting {
+    } else if theater.is_hunting {
       <progress
         aria-label="Time until the storm freezes"
         max={storm_ticks}
-        value={game.clock}
+        value={theater.clock}
       ></progress>
-    } else if game.stage is :review(review) {
+    } else if theater.stage is :review(review) {
       <ReplayControls
         first={replay.first_tick(review.round)}
         last={replay.last_tick(review.round)}
@@ -43,10 +44,10 @@ pub view Controls() {
 }
 
 view ReplayControls(first: Int, last: Int) {
-  live tick = game.clock.to_int_clamped(first, last)
+  live tick = theater.clock.to_int_clamped(first, last)
 
-  <button class="play" on.click={game.toggle_replay()}>
-    if game.is_replaying {
+  <button class="play" on.click={playback.toggle_playing()}>
+    if playback.is_playing {
       <Icon name={icons.pause}/>"Pause"
     } else if @tick == last {
       <Icon name={icons.rotate_ccw}/>"Replay"
@@ -60,11 +61,11 @@ view ReplayControls(first: Int, last: Int) {
     min="0"
     max={last - first}
     value={@tick - first}
-    on.input={game.seek(first + value)}
+    on.input={playback.seek(first + value)}
   />
   <span class="muted wide-only">"{replay.slowdown}× slower"</span>
-  <button class="zoom" on.click={game.toggle_close_up()}>
-    if game.is_close_up {
+  <button class="zoom" on.click={playback.toggle_close_up()}>
+    if playback.is_close_up {
       <Icon name={icons.zoom_out}/>"Zoom out"
     } else {
       <Icon name={icons.zoom_in}/>"Zoom in"

@@ -1,8 +1,10 @@
 // The keyboard's shortcuts. A command that doesn't apply at the moment does nothing.
 import widgets/shortcuts { Command, KeyCaps }
 import ../game
+import ../playback
 import ../sound
 import ../storm { stone_count }
+import ../theater
 
 type Order = accuse(number: Int) | go_on | again | zoom | mute
 
@@ -26,8 +28,8 @@ pub fn press(event: KeyEvent) {
   match order {
     :accuse(number) => game.accuse_number(number)
     :go_on => game.go_on()
-    :again => if game.is_hunting { game.look_again() } else { game.toggle_replay() }
-    :zoom => game.toggle_close_up()
+    :again => if theater.is_hunting { game.look_again() } else { playback.toggle_playing() }
+    :zoom => playback.toggle_close_up()
     :mute => sound.toggle()
   }
 }

@@ -6,12 +6,13 @@ import ../link { Recipe }
 import ../opened_link
 import ../player
 import ../scene { Hunt, Review }
+import ../theater
 import ../words
 
 pub view Prompt() {
   <section class="prompt">
     <div role="status">
-      match game.stage {
+      match theater.stage {
         :lobby(_) => match opened_link.standing {
           :friends(_) => <Invitation/>
           :own => <OwnLink/>
@@ -22,11 +23,11 @@ pub view Prompt() {
       }
     </div>
     <footer>
-      if not game.is_hunting {
+      if not theater.is_hunting {
         <button class="primary" autofocus on.click={game.go_on()}>
           match game.onward {
             :reading => "See your reading"
-            :friends_storm(_) if game.stage is :lobby(_) => "Watch it"
+            :friends_storm(_) if theater.stage is :lobby(_) => "Watch it"
             :friends_storm(_) => "Watch your friend's storm"
             :own_linked_storm => "Go back to your storm"
             :first_storm => "Begin the watch"
@@ -36,7 +37,9 @@ pub view Prompt() {
       } else if game.can_look_again {
         <button on.click={game.look_again()}>"Watch once more"</button>
       }
-      if game.storm_to_send is some(recipe) { <CopyLink key={game.scene_count} recipe={recipe}/> }
+      if game.storm_to_send is some(recipe) {
+        <CopyLink key={theater.scene_count} recipe={recipe}/>
+      }
     </footer>
   </section>
 }
@@ -99,7 +102,7 @@ view Unreadable() {
 }
 
 view Instructions(hunt: Hunt) {
-  if game.is_frozen {
+  if theater.is_frozen {
     <h2>"Which one cheated?"</h2>
     <p>"Click it, or press its number. If you aren't sure, go with your gut."</p>
     if hunt.ticket is some(ticket) and not player.history.is_due(ticket) {

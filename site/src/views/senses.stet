@@ -5,6 +5,7 @@ import ../game
 import ../level { top_level }
 import ../player
 import ../record { Outcome, storms_a_watch }
+import ../theater
 import ../violation { Kind }
 import ../words
 
@@ -17,12 +18,16 @@ pub view Senses() {
       if player.history.outcomes.size < storms_a_watch {
         <small>"Your reading comes after {storms_a_watch} storms."</small>
       } else {
-        <button class="small" disabled={game.is_hunting} on.click={game.open_report()}>
+        <button class="small" disabled={theater.is_hunting} on.click={game.open_report()}>
           "Your reading"
         </button>
       }
       if not player.history.outcomes.is_empty() {
-        <button class="ghost small" disabled={game.is_hunting} on.click={await ask_to_start_over()}>
+        <button
+          class="ghost small"
+          disabled={theater.is_hunting}
+          on.click={await ask_to_start_over()}
+        >
           "Start over"
         </button>
       }
@@ -58,7 +63,7 @@ view Sense(kind: Kind) {
       class="ghost icon"
       aria-label="Show an example: {words.title(kind)}"
       data-tip="Show an example"
-      disabled={game.is_hunting}
+      disabled={theater.is_hunting}
       on.click={game.show_example(kind)}
     >
       <Icon name={icons.eye}/>

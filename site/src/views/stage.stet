@@ -2,7 +2,6 @@
 import browser
 import ../camera { Camera }
 import ../citadel { height, width }
-import ../game
 import ../labels
 import ../paint/evidence
 import ../paint/hail
@@ -11,8 +10,11 @@ import ../paint/scenery
 import ../paint/shapes { Pen }
 import ../physics { storm_ticks }
 import ../picking
+import ../playback
 import ../presses
+import ../sight
 import ../storm { StoneIndex }
+import ../theater
 import ../vector { Vector }
 
 // How far from a stone a press may land, in the scene's units and at the least in pixels.
@@ -25,11 +27,11 @@ const melt_ticks = 60.0
 data Aim { point: Vector, reach: F64 }
 
 var hover: Aim? = none
-live pointed_at = if game.is_frozen and @hover is some(aim) { aim.stone() } else { none }
+live pointed_at = if theater.is_frozen and @hover is some(aim) { aim.stone() } else { none }
 
 // Labels are slow to lay out, so that's done only for where the camera and the replay will stop.
-live last_labels = if game.stage is :review(review) {
-  some(labels.lay_out(review, game.resting_framing))
+live last_labels = if theater.stage is :review(review) {
+  some(labels.lay_out(review, playback.resting_framing))
 } else {
   none
 }
@@ -48,7 +50,7 @@ data Look {
 }
 
 pub view Stage() {
-  <div id="stage" class="stage" class.hunting={game.is_hunting} class.falling={game.is_falling}>
+  <div id="stage" class="stage" class.hunting={theater.is_hunting} class.falling={sight.is_falling}>
     <canvas id="scenery" aria-hidden="true" on.mount={await keep_scenery_painted(element)}></canvas>
     <canvas
       id="hail"
@@ -75,7 +77,7 @@ fn aim_of(event: PointerEvent) -> Aim {
 }
 
 fn Aim.stone(self) -> StoneIndex? {
-  picking.stone_near(game.stage.flights(), game.clock, @point, @reach)
+  picking.stone_near(theater.stage.flights(), theater.clock, @point, @reach)
 }
 
 fn keep_scenery_painted(canvas: HTMLCanvasElement) {
@@ -84,14 +86,14 @@ fn keep_scenery_painted(canvas: HTMLCanvasElement) {
   loop {
     _ = await Window.next_frame()
     look = Look {
-      scene_count: game.scene_count,
+      scene_count: theater.scene_count,
       restorations: @restorations,
       pixels_wide: pixels_across(canvas),
-      shot: game.framing.camera,
+      shot: playback.framing.camera,
     }
 
     if painted == look { continue }
-    scenery.paint(clean_pen(canvas, look), game.stage.citadel())
+    scenery.paint(clean_pen(canvas, look), theater.stage.citadel())
     painted = look
   }
 }
@@ -101,13 +103,13 @@ fn keep_hail_painted(canvas: HTMLCanvasElement) {
   var painted: Look? = none
   loop {
     _ = await Window.next_frame()
-    game.set_stage_width(canvas.client_width)
+    playback.set_stage_width(canvas.client_width)
     look = Look {
-      scene_count: game.scene_count,
+      scene_count: theater.scene_count,
       restorations: @restorations,
       pixels_wide: pixels_across(canvas),
-      shot: game.framing.camera,
-      clock: game.clock,
+      shot: playback.framing.camera,
+      clock: theater.clock,
       pointed_at: @pointed_at,
     }
 
@@ -118,23 +120,24 @@ fn keep_hail_painted(canvas: HTMLCanvasElement) {
 }
 
 fn paint_hail(pen: Pen) {
-  if game.stage is :review(review) {
-    evidence.paint(pen, review, game.clock, game.framing)
+  if theater.stage is :review(review) {
+    evidence.paint(pen, review, theater.clock, playback.framing)
     if @last_labels is some(last) {
-      evidence.paint_labels(pen, labels.at(review, game.clock, game.framing, last), game.framing)
+      shown = labels.at(review, theater.clock, playback.framing, last)
+      evidence.paint_labels(pen, shown, playback.framing)
     }
 
     return
   }
 
   // The lobby's storm goes round and round, so its stones melt away before it starts again.
-  if game.stage is :lobby(_) {
-    pen.global_alpha = min((F64(storm_ticks) - game.clock) / melt_ticks, 1.0)
+  if theater.stage is :lobby(_) {
+    pen.global_alpha = min((F64(storm_ticks) - theater.clock) / melt_ticks, 1.0)
   }
 
-  hail.paint(pen, game.stage.flights(), game.clock)
-  if game.is_frozen {
-    lineup.paint(pen, game.stage.flights(), @pointed_at, game.framing.pixel())
+  hail.paint(pen, theater.stage.flights(), theater.clock)
+  if theater.is_frozen {
+    lineup.paint(pen, theater.stage.flights(), @pointed_at, playback.framing.pixel())
   }
 }
 

@@ -1,7 +1,6 @@
 // The words that say why a storm waits.
 import browser
 import page { Rect }
-import ../game
 import ../sight
 
 // What's fixed in place doesn't follow a pinch, so this is fitted to the screen by hand, and shrunk
@@ -11,7 +10,7 @@ pub view Waiting() {
   var zoom = 1.0
 
   task follow_screen {
-    run while game.reason_to_wait is not none
+    run while sight.reason_to_wait is not none
 
     loop {
       screen = sight.screen()
@@ -35,7 +34,7 @@ pub view Waiting() {
     style.height="{@seen.height * @zoom}px"
     style.scale="{1.0 / @zoom}"
   >
-    if game.reason_to_wait is some(reason) {
+    if sight.reason_to_wait is some(reason) {
       match reason {
         :scrolled_away => <button class="primary" on.click={sight.bring_stage()}>
           "The storm is waiting. Go back to it"
