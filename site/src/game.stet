@@ -28,13 +28,9 @@ pub var is_report_open = false
 pub live can_open_report = not theater.is_hunting and player.history.outcomes.size >= storms_a_watch
 
 // Whether the storm that's being replayed was the last of its watch.
-live has_ended_watch = theater.stage is :review(review)
-  and review.answer?.next_level is not none
-  and player.history.outcomes.size == @storm_number + 1
+live has_ended_watch = theater.stage.effect() is some(:counted(ticket, _))
+  and player.history.outcomes.size == ticket.number + 1
   and player.history.outcomes.size % storms_a_watch == 0
-
-live is_friends_verdict =
-  theater.stage is :review(review) and review.answer is some(answer) and answer.ticket is none
 
 // Where the main button leads. What it does and what it says both follow from this.
 pub type Onward = reading | friends_storm(Recipe) | own_linked_storm | first_storm | next_storm
@@ -45,7 +41,7 @@ pub live onward: Onward = if @has_ended_watch {
   :friends_storm(recipe)
 } else if opened_link.standing is :own {
   :own_linked_storm
-} else if player.history.outcomes.is_empty() and not @is_friends_verdict {
+} else if player.history.outcomes.is_empty() and theater.stage.effect() != :friends {
   :first_storm
 } else {
   :next_storm
@@ -75,9 +71,13 @@ fn watch_link(recipe: Recipe) {
 
 // A friend's storm is played against a copy of the record, so that nothing at all is saved.
 fn with_record<R: Owned>(hunt: Hunt, play: pure fn(edit Record) -> R) -> R {
-  if hunt.ticket is not none { return player.change_record(play) }
-  var unsaved = copy player.history
-  play(edit unsaved)
+  match hunt.whose {
+    :own(_) => player.change_record(play)
+    :friends => {
+      var unsaved = copy player.history
+      play(edit unsaved)
+    }
+  }
 }
 
 pub fn look_again() {

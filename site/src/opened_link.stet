@@ -14,7 +14,7 @@ pub live standing = standing_of(@code, player.history)
 fn standing_of(code: Text?, history: Record) -> Standing {
   text = code else return :no_link
   recipe = Recipe.from_code(text) else return :unreadable
-  if history.is_waiting_for(recipe) { :own } else { :friends(recipe) }
+  if history.is_recipe_due(recipe) { :own } else { :friends(recipe) }
 }
 
 // The link has no more to offer once any storm begins.

@@ -55,21 +55,22 @@ fn kinds_in_watch(seed: u32, watch: Int) -> List<Kind> {
   kinds
 }
 
-// Whether this is the storm that the record is waiting for an answer to.
-pub fn Record.is_due(self, ticket: Ticket) -> Bool {
+// The storm that's *due* is the one that the record is waiting for an answer to. A ticket is known
+// by its place in the record.
+pub fn Record.is_ticket_due(self, ticket: Ticket) -> Bool {
   ticket.seed == @seed and ticket.number == @outcomes.size
 }
 
-// The same, for a storm that has come by a link.
-pub fn Record.is_waiting_for(self, recipe: Recipe) -> Bool { @next_ticket().recipe() == recipe }
+// A link has no such place, so its storm is known by what it's dealt from.
+pub fn Record.is_recipe_due(self, recipe: Recipe) -> Bool { @next_ticket().recipe() == recipe }
 
 pub fn Record.has_look_at(self, ticket: Ticket) -> Bool {
-  @is_due(ticket) and @looks_used < looks_a_storm
+  @is_ticket_due(ticket) and @looks_used < looks_a_storm
 }
 
 // Whether this storm's looks are both used, or were by the time that it was answered.
 pub fn Record.has_used_both_looks(self, ticket: Ticket) -> Bool {
-  if @is_due(ticket) { return @looks_used == looks_a_storm }
+  if @is_ticket_due(ticket) { return @looks_used == looks_a_storm }
   ticket.seed == @seed and @outcomes.get(ticket.number)?.is_second_look == true
 }
 
@@ -114,7 +115,7 @@ pub fn Record.add(
   // A second look never climbs two.
   claim if result and is_second_look { level_held(@outcomes, ticket.kind) <= ticket.level + 1 }
 
-  if not @is_due(ticket) { return false }
+  if not @is_ticket_due(ticket) { return false }
   @outcomes.push(Outcome { kind: ticket.kind, level: ticket.level, is_caught, is_second_look })
   @looks_used = 0
   true

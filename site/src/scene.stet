@@ -13,21 +13,23 @@ import ./violation { Kind }
 // A storm whose looks have both been used comes back frozen.
 pub type Showing = first_look | last_look | frozen
 
-// A storm that's being played. Only this file can make one, or turn it into a review. A friend's
-// storm has no ticket, and so no place in the record.
+// Whose storm it is. The player's own has a ticket, which is its place in their record.
+pub type Whose = own(Ticket) | friends
+
+// A storm that's being played. Only this file can make one, or turn it into a review.
 pub type Hunt {
   pub readonly round: Frozen<Round>,
   pub readonly recipe: Recipe,
-  pub readonly ticket: Ticket?,
+  pub readonly whose: Whose,
   pub readonly showing: Showing,
 }
   claim identical(@round, Frozen.of(@recipe.round()))
   claim @round.violation.kind() == @recipe.kind and @round.level == @recipe.level
-  claim if @ticket is some(ticket) { @recipe == ticket.recipe() }
+  claim if @whose is :own(ticket) { @recipe == ticket.recipe() }
 
 // The storm that comes next for the player with this record, which is charged for the look.
 pub fn Hunt.next(edit history: Record) -> Hunt {
-  claim result.ticket == (old history).next_ticket()
+  claim result.whose == :own((old history).next_ticket())
   claim result.round.level == level_held(history.outcomes, result.round.violation.kind())
   claim (result.showing == :first_look) == (old history.looks_used == 0)
   claim (result.showing == :frozen) == (old history.looks_used == 2)
@@ -41,7 +43,7 @@ pub fn Hunt.next(edit history: Record) -> Hunt {
   Hunt {
     round: Frozen.of(ticket.recipe().round()),
     recipe: ticket.recipe(),
-    ticket,
+    whose: :own(ticket),
     showing: if not is_played {
       :frozen
     } else if history.has_look_at(ticket) {
@@ -57,15 +59,15 @@ pub fn Hunt.next(edit history: Record) -> Hunt {
 pub fn Hunt.from_link(recipe: Recipe, history: Record) -> Hunt? {
   claim (result is none) == (recipe == history.next_ticket().recipe())
   claim if result is some(hunt) {
-    hunt.recipe == recipe and hunt.ticket is none and hunt.showing == :first_look
+    hunt.recipe == recipe and hunt.whose is :friends and hunt.showing == :first_look
   }
 
-  if history.is_waiting_for(recipe) { return none }
-  Hunt { round: Frozen.of(recipe.round()), recipe, ticket: none, showing: :first_look }
+  if history.is_recipe_due(recipe) { return none }
+  Hunt { round: Frozen.of(recipe.round()), recipe, whose: :friends, showing: :first_look }
 }
 
 pub fn Hunt.has_second_look(self, history: Record) -> Bool {
-  if @ticket is some(ticket) and not history.has_look_at(ticket) { return false }
+  if @whose is :own(ticket) and not history.has_look_at(ticket) { return false }
   @showing == :first_look
 }
 
@@ -73,7 +75,7 @@ pub fn Hunt.has_second_look(self, history: Record) -> Bool {
 pub fn Hunt.second_look(self, edit history: Record) -> Hunt? {
   claim if result is some(again) { identical(again, Hunt { ..self, showing: :last_look }) }
 
-  claim if @ticket is some(ticket) {
+  claim if @whose is :own(ticket) {
     is_due = ticket.seed == old history.seed and ticket.number == old history.outcomes.size
     (result is not none) == (@showing == :first_look and is_due and old history.looks_used < 2)
       and history.looks_used == old history.looks_used + (if result is none { 0 } else { 1 })
@@ -82,12 +84,12 @@ pub fn Hunt.second_look(self, edit history: Record) -> Hunt? {
   claim history.seed == old history.seed and history.outcomes == old history.outcomes
 
   // A friend's storm has its two looks whatever the record holds, and takes none from it.
-  claim if @ticket is none {
+  claim if @whose is :friends {
     (result is not none) == (@showing == :first_look) and identical(history, old history)
   }
 
   if @showing != :first_look { return none }
-  if @ticket is some(ticket) and not history.use_look(ticket) { return none }
+  if @whose is :own(ticket) and not history.use_look(ticket) { return none }
   Hunt { ..self, showing: :last_look }
 }
 
@@ -95,15 +97,21 @@ pub fn Hunt.second_look(self, edit history: Record) -> Hunt? {
 // the review that tells of it. `clock` is how many ticks of the storm had passed at the pick.
 pub fn Hunt.answer(self, pick: StoneIndex, clock: F64, edit history: Record) -> Review {
   claim identical(result.round, @round)
-  claim result.answer is some(answer) and answer.pick == pick and answer.ticket == @ticket
+  claim result.answer is some(answer) and answer.pick == pick
   claim result.answer?.recipe == @recipe
 
   // It's a second look once both have been used, whichever tab used them.
-  spec is_of_record = @ticket?.seed == old history.seed
-  spec is_due = is_of_record and @ticket?.number == old history.outcomes.size
-  spec was_answered_on_second_look = is_of_record
-    and @ticket is some(own)
-    and (old history.outcomes).get(own.number)?.is_second_look == true
+  spec is_due = match @whose {
+    :own(ticket) => ticket.seed == old history.seed and ticket.number == old history.outcomes.size
+    :friends => false
+  }
+
+  spec was_answered_on_second_look = match @whose {
+    :own(ticket) => ticket.seed == old history.seed
+      and (old history.outcomes).get(ticket.number)?.is_second_look == true
+    :friends => false
+  }
+
   spec are_both_used = @showing != :first_look
     or (is_due and old history.looks_used == 2)
     or was_answered_on_second_look
@@ -138,22 +146,28 @@ pub fn Hunt.answer(self, pick: StoneIndex, clock: F64, edit history: Record) -> 
   claim if is_due { history.looks_used == 0 }
 
   // A friend's storm changes no answer, and so no level and no reading.
-  claim if @ticket is none { identical(history, old history) }
+  claim if @whose is :friends { identical(history, old history) }
 
-  // The player is told the level that the kind is now at, or else that the answer wasn't counted.
-  claim result.answer?.next_level
-    == if is_due { some(level_held(history.outcomes, @recipe.kind)) } else { none }
+  // The player is told the level that the kind is now at, or else why the answer wasn't counted.
+  claim result.answer?.effect == match @whose {
+    :own(ticket) if is_due => Effect.counted(ticket, level_held(history.outcomes, @recipe.kind))
+    :own(ticket) => Effect.overtaken(ticket)
+    :friends => Effect.friends
+  }
 
   is_second_look =
-    @showing != :first_look or (@ticket is some(ticket) and history.has_used_both_looks(ticket))
+    @showing != :first_look or (@whose is :own(ticket) and history.has_used_both_looks(ticket))
   ruling = rule_on(pick, clock, @round, is_second_look)
-  is_counted = @ticket is some(ticket)
-    and history.add(ticket, ruling == :caught, is_second_look: is_second_look)
-  next_level = if is_counted { some(level_held(history.outcomes, @recipe.kind)) } else { none }
-  Review {
-    round: @round,
-    answer: Answer { recipe: @recipe, ticket: @ticket, pick, ruling, is_second_look, next_level },
+  effect: Effect = match @whose {
+    :own(ticket) => if history.add(ticket, ruling == :caught, is_second_look: is_second_look) {
+      :counted(ticket, level_held(history.outcomes, @recipe.kind))
+    } else {
+      :overtaken(ticket)
+    }
+    :friends => :friends
   }
+
+  Review { round: @round, answer: Answer { recipe: @recipe, pick, ruling, is_second_look, effect } }
 }
 
 pub type Ruling = caught | got_away | too_soon
@@ -164,15 +178,18 @@ fn rule_on(pick: StoneIndex, clock: F64, played: Round, is_second_look: Bool) ->
   if pick == played.culprit { :caught } else { :got_away }
 }
 
-// `next_level` is where the answer left its kind. It's none if the answer wasn't counted, because
-// another tab had already given one, or because the storm was a friend's and so had no ticket.
+// What an answer did to the record.
+pub type Effect =
+  | counted(ticket: Ticket, next_level: Level)  // It was added, and left its kind at that level.
+  | overtaken(ticket: Ticket)  // Another tab had already answered the storm, or started over.
+  | friends  // The storm was a friend's, so the record has no place for it.
+
 pub data Answer {
   recipe: Recipe,
-  ticket: Ticket?,
   pick: StoneIndex,
   ruling: Ruling,
   is_second_look: Bool,
-  next_level: Level?,
+  effect: Effect,
 }
 
 // A round that's shown as an example has no answer.
@@ -232,10 +249,16 @@ pub fn Scene.recipe(self) -> Recipe? {
   }
 }
 
+// What the answer whose verdict is on the stage did to the record.
+pub fn Scene.effect(self) -> Effect? {
+  if self is :review(review) { review.answer?.effect } else { none }
+}
+
+// The place in the record of the storm on the stage, if it's one of the player's own.
 pub fn Scene.ticket(self) -> Ticket? {
-  match self {
-    :lobby(_) => none
-    :hunt(hunt) => hunt.ticket
-    :review(review) => review.answer?.ticket
+  if self is :hunt(hunt) and hunt.whose is :own(ticket) { return ticket }
+  match try @effect() {
+    :counted(ticket, _) | :overtaken(ticket) => ticket
+    :friends => none
   }
 }

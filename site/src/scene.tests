@@ -12,6 +12,8 @@ const under_way = Record {
   ],
 }
 
+const fifth = Ticket { seed: 3, number: 4, kind: :wrong_angle, level: 5 }
+
 const freeze = 780.0
 
 test "a storm is dealt at its kind's level, and the record and the verdict agree on each pick" {
@@ -32,8 +34,8 @@ test "a storm is dealt at its kind's level, and the record and the verdict agree
     expect review.is_catch() == is_caught
     expect history.outcomes[4..]
       == [Outcome { kind: :wrong_angle, level: 5, is_caught, is_second_look }]
-    expect review.answer?.next_level
-      == (if not is_caught { 4 } else if is_second_look { 6 } else { 7 })
+    next_level = if not is_caught { 4 } else if is_second_look { 6 } else { 7 }
+    expect review.answer?.effect == :counted(fifth, Level(next_level))
   }
 }
 
@@ -47,13 +49,13 @@ test "until the cheating begins every pick is too soon, unless both looks are us
     for pick in 0..9 {
       var history = copy begun
       answer = hunt.answer(pick, clock, edit history).answer else panic("it was answered")
-      expect (answer.ruling, answer.next_level)
+      expect (answer.ruling, answer.effect)
         == if is_early and looks_used == 1 {
-          (:too_soon, 4)
+          (:too_soon, :counted(fifth, 4))
         } else if pick != hunt.round.culprit {
-          (:got_away, 4)
+          (:got_away, :counted(fifth, 4))
         } else {
-          (:caught, if looks_used == 1 { 7 } else { 6 })
+          (:caught, :counted(fifth, if looks_used == 1 { 7 } else { 6 }))
         }
 
       expect history.outcomes[4].is_caught == (answer.ruling == :caught)
@@ -66,7 +68,7 @@ test "a second answer to a storm gets its own verdict, but isn't counted" {
   hunt = Hunt.next(edit history)
   _ = hunt.answer((hunt.round.culprit + 1) % 9, freeze, edit history)
   late = hunt.answer(hunt.round.culprit, freeze, edit history)
-  expect late.is_catch() and late.answer?.next_level is none
+  expect late.is_catch() and late.answer?.effect == :overtaken(fifth)
   expect history.outcomes[4..].map(outcome => outcome.is_caught) == [false]
 }
 
@@ -109,7 +111,7 @@ test "a friend's storm has two looks of its own, and leaves the record as it was
   for (hunt, clock, is_second_look) in [(first, freeze, false), (last, 0.0, true)] {
     answer = hunt.answer(cheat, clock, edit history).answer else panic("it was answered")
     expect answer.ruling == :caught and answer.is_second_look == is_second_look
-    expect answer.next_level is none
+    expect answer.effect == :friends
   }
 
   expect history == before

@@ -105,7 +105,7 @@ view Instructions(hunt: Hunt) {
   if theater.is_frozen {
     <h2>"Which one cheated?"</h2>
     <p>"Click it, or press its number. If you aren't sure, go with your gut."</p>
-    if hunt.ticket is some(ticket) and not player.history.is_due(ticket) {
+    if hunt.whose is :own(ticket) and not player.history.is_ticket_due(ticket) {
       <p class="remark">"Your record has moved on in another tab."</p>
     } else if not game.can_look_again {
       <p class="remark">"Both looks at this storm are used."</p>
@@ -136,12 +136,10 @@ view Verdict(review: Review) {
   <p class="account">{words.account(review.round)}</p>
   if review.answer is some(answer) {
     <p class="consequence muted">
-      if answer.next_level is some(next) {
-        {words.level_change(answer.recipe.level, next)}
-      } else if answer.ticket is none {
-        "This was a friend's storm, at level {answer.recipe.level}, and isn't counted."
-      } else {
-        "Your record has moved on in another tab, so this storm isn't counted."
+      match answer.effect {
+        :counted(_, next_level) => "{words.level_change(answer.recipe.level, next_level)}"
+        :overtaken(_) => "Your record has moved on in another tab, so this storm isn't counted."
+        :friends => "This was a friend's storm, at level {answer.recipe.level}, and isn't counted."
       }
     </p>
   }
