@@ -1,16 +1,13 @@
 import json
 import test_tabs { BrowserTab, css, wait }
 import ./helpers {
-  after_answers, clock_of, heading, main_button, next_round, open_link, open_with, press_at,
-  saved_in, wait_for_freeze,
+  after_answers, clock_of, fresh, heading, link_to_next, main_button, next_round, open_with,
+  press_at, saved_in, wait_for_freeze,
 }
 import ./physics { position_at }
 import ./record { Outcome, Record }
 
 with test_tabs
-
-// Its first two storms are wrong angles. The first one's cheat wears 2, and begins at 1.9 seconds.
-const fresh = Record { seed: 11 }
 
 const known_link = "/?storm=1c943fe1349cd3efea31c52d2a"
 expect known_link == link_to_next(fresh)
@@ -18,11 +15,9 @@ expect known_link == link_to_next(fresh)
 const last_look = "This is your last look at this storm."
 const bad_link = "That link couldn't be read."
 
-fn link_to_next(saved: Record) -> Text { "/?storm={saved.next_ticket().recipe().code()}" }
-
 test "a friend's storm can be too soon or take a second look, and each opening plays it afresh" {
   set_time_limit(120s)
-  tab = open_link(link_to_next(fresh))
+  tab = open_with(none, address: link_to_next(fresh))
   expect heading(tab) == "A friend's storm" and tab.is_focused("Watch it")
   tab.click("Watch it")
   wait(1500ms)
@@ -48,7 +43,7 @@ test "a friend's storm can be too soon or take a second look, and each opening p
 test "a friend's storm leaves the record alone, and then the player's own watch goes on" {
   set_time_limit(120s)
   own = Record { seed: 4, looks_used: 1 }
-  tab = open_link(link_to_next(after_answers(["", "C", "", ""])), saved: own)
+  tab = open_with(own, address: link_to_next(after_answers(["", "C", "", ""])))
   tab.press("n")
   wait_for_freeze()
   tab.click("Watch once more")
@@ -70,10 +65,11 @@ test "a friend's storm leaves the record alone, and then the player's own watch 
 }
 
 test "the card is the same for every storm, and the storm waits while an example is shown" {
-  cards = [fresh, Record { seed: 4 }].map(saved => open_link(link_to_next(saved)).screen())
+  cards =
+    [fresh, Record { seed: 4 }].map(saved => open_with(none, address: link_to_next(saved)).screen())
   expect cards[0].lines()[1..] == cards[1].lines()[1..]
 
-  tab = open_link(link_to_next(fresh))
+  tab = open_with(none, address: link_to_next(fresh))
   tab.click("Show an example: Falls too slowly")
   tab.click("Watch your friend's storm")
   expect heading(tab) == "Watch the hail" and tab.stored(:local, "record") is none
@@ -82,7 +78,7 @@ test "the card is the same for every storm, and the storm waits while an example
 test "a link that can't be read says so, and the player's own storm comes next" {
   set_time_limit(120s)
   own = after_answers(["", "C", "", ""])
-  tab = open_link(each("/?storm=nonsense", "/?storm=", "/?storm=%ff%"), saved: own)
+  tab = open_with(own, address: each("/?storm=nonsense", "/?storm=", "/?storm=%ff%"))
   expect heading(tab) == "One stone will cheat" and tab.is_visible(bad_link)
   tab.click("Next storm")
   expect heading(tab) == "Watch the hail" and saved_in(tab) == Record { ..own, looks_used: 1 }
@@ -91,7 +87,7 @@ test "a link that can't be read says so, and the player's own storm comes next" 
 }
 
 test "a friend's storm says that a record is unreadable, and doesn't save over it" {
-  tab = open_link("/")
+  tab = open_with(none)
   tab.store(:local, "record", "torn")
   tab.visit(link_to_next(fresh))
   expect tab.is_visible("Your saved record couldn't be read, so play starts afresh.")
@@ -103,8 +99,8 @@ test "a friend's storm says that a record is unreadable, and doesn't save over i
 
 test "a link gives no more looks at the player's own storm, until they've answered it" {
   set_time_limit(120s)
-  tab = open_link(link_to_next(fresh), saved: Record { ..fresh, looks_used: 1 })
-  other = open_link(link_to_next(fresh))
+  tab = open_with(Record { ..fresh, looks_used: 1 }, address: link_to_next(fresh))
+  other = open_with(none, address: link_to_next(fresh))
   expect heading(tab) == "Your own storm" and heading(other) == "Your own storm"
   tab.click("Go back to your storm")
   expect tab.is_visible(last_look)
@@ -122,7 +118,7 @@ test "a link gives no more looks at the player's own storm, until they've answer
 test "a friend's storm and the player's own, in two tabs at once, leave each other alone" {
   set_time_limit(120s)
   own = open_with(Record { seed: 4 })
-  friends = open_link(link_to_next(fresh), browser: "tab")
+  friends = open_with(none, address: link_to_next(fresh))
   friends.click("Watch it")
   own.click("Begin the watch")
   wait_for_freeze()
@@ -138,7 +134,7 @@ test "a friend's storm and the player's own, in two tabs at once, leave each oth
 test "a friend's storm is still offered after starting over, and leaves the new record alone" {
   set_time_limit(120s)
   caught = Outcome { kind: :slow_fall, level: 1, is_caught: true }
-  tab = open_link(known_link, saved: Record { seed: 4, outcomes: [caught] })
+  tab = open_with(Record { seed: 4, outcomes: [caught] }, address: known_link)
   expect tab.texts(css(".controls"))
     == ["Your friend's storm hasn't begun. Every stone in this one is honest."]
   tab.click("Start over")
@@ -152,7 +148,7 @@ test "a friend's storm is still offered after starting over, and leaves the new 
 }
 
 test "a link to the player's own storm outlasts an example, and goes once they go back to it" {
-  tab = open_link(known_link, saved: Record { ..fresh, looks_used: 1 })
+  tab = open_with(Record { ..fresh, looks_used: 1 }, address: known_link)
   tab.click("Show an example: Falls too slowly")
   expect main_button(tab) == "Go back to your storm" and tab.address() == known_link
   tab.press("n")
@@ -161,7 +157,7 @@ test "a link to the player's own storm outlasts an example, and goes once they g
 
 test "a link may be in capitals and among other parameters, and a newcomer's watch is yet to begin" {
   set_time_limit(120s)
-  tab = open_link("/?from=chat&storm=1C943FE1349CD3EFEA31C52D2A")
+  tab = open_with(none, address: "/?from=chat&storm=1C943FE1349CD3EFEA31C52D2A")
   expect heading(tab) == "A friend's storm"
   tab.click("Watch it")
   wait_for_freeze()

@@ -1,16 +1,14 @@
 import json
 import test_tabs { BrowserTab, css, open_tab, wait }
 import ./helpers {
-  clock_of, culprit_number, heading, innocent_number, next_round, on_canvas, open_with, press_at,
-  press_cheat, saved_in, wait_for_freeze,
+  clock_of, culprit_number, fresh, heading, innocent_number, next_round, on_canvas, open_with,
+  press_at, press_cheat, saved_in, wait_for_freeze,
 }
 import ./physics { position_at, storm_ticks }
 import ./record { Outcome, Record }
 import ./vector { Vector }
 
 with test_tabs
-
-const fresh = Record { seed: 11 }
 
 fn is_stone_at(tab: BrowserTab, point: Vector) -> Bool {
   pixel = on_canvas(tab, point)
@@ -64,8 +62,6 @@ test "the stones that are painted are the round's, and the culprit can be caught
   expect heading(tab) == "Caught it"
 }
 
-// This seed's first two storms are wrong angles, and the first one's cheating begins at 1.9
-// seconds.
 fn playing_for(time: Duration) -> BrowserTab {
   tab = open_with(fresh)
   tab.click("Begin the watch")
@@ -167,8 +163,7 @@ test "on a busy machine the storm slows down, so that no frame skips more than 0
 
 test "two tabs that answer the same storm count it once" {
   set_time_limit(120s)
-  (first, second) = (open_with(fresh), open_tab("/"))
-  second.set_frame_rate(20)
+  (first, second) = (open_with(fresh), open_with(none))
   first.click("Begin the watch")
   second.click("Begin the watch")
   wait_for_freeze()

@@ -3,34 +3,63 @@ import json
 import test_tabs { BrowserTab, css, open_blank_tab, wait }
 import ./copier { Copier }
 import ./dealer
+import ./level { Level }
 import ./physics { position_at, storm_ticks }
-import ./record { Record }
+import ./record { Outcome, Record }
 import ./round { Round }
 import ./vector { Vector }
+import ./violation { Kind }
 
+// A new player's record. Its first two storms are wrong angles. The first one's cheat wears 2, and
+// begins at 1.9 seconds.
+pub const fresh = Record { seed: 11 }
+
+// The record after these answers, which are in order for each kind. C is a catch on the first look,
+// S is one on the second, and M is a miss. It ends after `storms` of them, or if that isn't given,
+// at a kind that has no answer left.
+pub fn after_answers(answers: [Text], seed: u32 = 11, storms: Int? = none) -> Record {
+  var saved = Record { seed }
+  while storms != saved.outcomes.size {
+    ticket = saved.next_ticket()
+    given = saved.outcomes.count(outcome => outcome.kind == ticket.kind)
+    letter = answers[Int(ticket.kind)].bytes.get(given) else break
+    _ = saved.add(ticket, letter != 'M', is_second_look: letter == 'S')
+  }
+
+  if storms is not none and storms != saved.outcomes.size { panic("the answers ran out") }
+  saved
+}
+
+pub const all_caught: List<Text> = List.filled(4, "C".repeat(36))
+pub const all_missed: List<Text> = List.filled(4, "M".repeat(36))
+
+// A made-up record in which every kind has just been missed at `level`. So its next storm is one
+// level lower, unless that's 1 already.
+pub fn all_missed_at(level: Level, seed: u32) -> Record {
+  Record { seed, outcomes: Kind.all.map(kind => Outcome { kind, level, is_caught: false }) }
+}
+
+// Saves the record, if there is one, and opens the page. Tabs share their storage unless they name
+// different browsers.
 pub fn open_with(
-  saved: Record,
+  saved: Record?,
+  address: Str = "/",
+  browser: Str = "tab",
   width: Int = 1280,
   height: Int = 800,
   has_touch: Bool = false,
 ) -> BrowserTab {
-  tab = open_blank_tab()
+  tab = open_blank_tab(browser: browser)
   if has_touch { tab.add_touch_screen() }
   tab.resize(width, height)
   tab.set_frame_rate(20)
-  tab.store(:local, "record", json.encode(saved))
-  tab.visit("/")
-  tab
-}
-
-// Opens an address in another browser, which has this record, or else nothing saved.
-pub fn open_link(address: Str, saved: Record? = none, browser: Str = "friend") -> BrowserTab {
-  tab = open_blank_tab(browser: browser)
-  tab.set_frame_rate(20)
-  if saved is some(record) { tab.store(:local, "record", json.encode(record)) }
+  if saved is some(history) { tab.store(:local, "record", json.encode(history)) }
   tab.visit(address)
   tab
 }
+
+// The address of a link to this record's next storm.
+pub fn link_to_next(saved: Record) -> Text { "/?storm={saved.next_ticket().recipe().code()}" }
 
 pub fn saved_in(tab: BrowserTab) -> Record {
   json.try_decode<Record>(tab.stored(:local, "record") else "") else panic("no record is saved")
@@ -39,18 +68,6 @@ pub fn saved_in(tab: BrowserTab) -> Record {
 pub fn next_round(saved: Record) -> Round {
   ticket = saved.next_ticket()
   dealer.deal(ticket.round_seed(), ticket.kind, ticket.level)
-}
-
-// The record after these answers, which are in order for each kind. C is a catch on the first look,
-// S is one on the second, and M is a miss. It ends at a kind that has no answer left.
-pub fn after_answers(answers: [Text]) -> Record {
-  var saved = Record { seed: 11 }
-  loop {
-    ticket = saved.next_ticket()
-    given = saved.outcomes.count(outcome => outcome.kind == ticket.kind)
-    letter = answers[Int(ticket.kind)].bytes.get(given) else return saved
-    _ = saved.add(ticket, letter != 'M', is_second_look: letter == 'S')
-  }
 }
 
 pub fn wait_for_freeze() { wait(6700ms) }

@@ -1,12 +1,11 @@
 import test_tabs { BrowserTab, TestColor, css }
 import ./camera { Camera }
-import ./helpers { finished_replay, next_round, stage_width }
+import ./helpers { all_missed_at, finished_replay, next_round, stage_width }
 import ./level { Level }
 import ./picking
-import ./record { Outcome, Record }
+import ./record { Record }
 import ./scene { Hunt }
 import ./storm { StoneIndex }
-import ./violation { Kind }
 
 fn answered(saved: Record, pick: StoneIndex, clock: F64 = 780.0) -> Review {
   var history = copy saved
@@ -16,11 +15,6 @@ fn answered(saved: Record, pick: StoneIndex, clock: F64 = 780.0) -> Review {
 
 fn at_end(review: Review, framing: Framing) -> Sheet {
   at(review, F64(replay.last_tick(review.round)), framing, lay_out(review, framing))
-}
-
-// The storm's level is one below `level`, which every kind has just been missed at.
-fn after_misses(seed: u32, level: Level) -> Record {
-  Record { seed, outcomes: Kind.all.map(kind => Outcome { kind, level, is_caught: false }) }
 }
 
 fn expect_labelled(review: Review, widths: [Int]) {
@@ -57,12 +51,12 @@ test "when a replay ends, each thing has its label, and no label hides a stone o
   width: u8,
 ) {
   set_time_limit(120s)
-  expect_labelled(answered(after_misses(seed, level), pick), [288, 366, 288 + 4 * Int(width)])
+  expect_labelled(answered(all_missed_at(level, seed), pick), [288, 366, 288 + 4 * Int(width)])
 }
 
 test "a cheat that was picked too soon has room for both its labels" (seed: u32, level: Level) {
   set_time_limit(120s)
-  saved = after_misses(seed, level)
+  saved = all_missed_at(level, seed)
   review = answered(saved, next_round(saved).culprit, clock: 0.0)
   expect not review.is_catch()
   expect_labelled(review, [288, 366, 876])
@@ -70,7 +64,7 @@ test "a cheat that was picked too soon has room for both its labels" (seed: u32,
 
 test "on the narrowest stage, the note leaves room for the green ring's label and the pick" {
   (seed, level, pick) = each((4, 4, 2), (39002, 1, 6))
-  expect_labelled(answered(after_misses(u32(seed), Level(level)), StoneIndex(pick)), [288])
+  expect_labelled(answered(all_missed_at(Level(level), u32(seed)), StoneIndex(pick)), [288])
 }
 
 test "a ring has no label before it's drawn" {

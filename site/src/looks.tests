@@ -2,18 +2,18 @@ import json
 import random
 import test_tabs { BrowserTab, css, open_tab, wait }
 import ./helpers {
-  clock_of, culprit_number, heading, next_round, open_with, press_cheat, saved_in, wait_for_freeze,
+  clock_of, culprit_number, fresh, heading, next_round, open_with, press_cheat, saved_in,
+  wait_for_freeze,
 }
 import ./record { Outcome, Record }
 
 with test_tabs
 
-const fresh = Record { seed: 11 }
 const last_look = "This is your last look at this storm."
 const both_used = "Both looks at this storm are used."
 const second_look = "It took a second look."
 
-// This seed's first two storms are wrong angles, and the first one's cheat wears 2.
+// The level and the tally of wrong angles.
 fn angles(tab: BrowserTab) -> Text { tab.texts(css(".senses li small"))[1] }
 
 fn begin_after_reload(tab: BrowserTab) {
@@ -54,8 +54,7 @@ test "a reload uses up the second look, and after another the storm comes back f
 
 test "a second tab gets the last look, and then the first can't play the storm again" {
   set_time_limit(120s)
-  (first, second) = (open_with(fresh), open_tab("/"))
-  second.set_frame_rate(20)
+  (first, second) = (open_with(fresh), open_with(none))
   first.click("Begin the watch")
   wait_for_freeze()
   expect first.is_visible("Watch once more")
@@ -88,8 +87,7 @@ test "a second look's catch climbs one level, and a first look's still climbs tw
 
 test "a catch in the first tab is a second look's once another tab has begun the last look" {
   set_time_limit(120s)
-  (first, second) = (open_with(fresh), open_tab("/"))
-  second.set_frame_rate(20)
+  (first, second) = (open_with(fresh), open_with(none))
   first.click("Begin the watch")
   wait_for_freeze()
   second.click("Begin the watch")
@@ -166,8 +164,7 @@ fn is_playing(tab: BrowserTab) -> Bool { heading(tab) == "Watch the hail" }
 test "each storm plays the first two times that it's asked for, by any tab and in any way" {
   set_time_limit(300s)
   var rng = random.new(each(0..3))
-  tabs = [open_with(fresh), open_tab("/")]
-  tabs[1].set_frame_rate(20)
+  tabs = [open_with(fresh), open_with(none)]
 
   // Storms are numbered by how many had been answered when they were dealt.
   var answered = 0, times_asked = Map<Int, Int>(), on_stage: List<Int?> = [none, none]

@@ -1,7 +1,7 @@
 import ./dealer
-import ./helpers { next_round }
+import ./helpers { all_missed_at, next_round }
 import ./level { Level }
-import ./record { Outcome, Record }
+import ./record { Record }
 import ./replay { Framing }
 import ./violation { Kind }
 
@@ -68,8 +68,7 @@ test "an early turn's honest path that goes straight down and up is opened out" 
 
 test "the camera stands back for a long, flat path, whichever way that's then moved" {
   (seed, level) = each((4404, 9), (21302, 7))
-  outcomes = Kind.all.map(kind => Outcome { kind, level: Level(level), is_caught: false })
-  dealt = next_round(Record { seed: u32(seed), outcomes })
+  dealt = next_round(all_missed_at(Level(level), u32(seed)))
   for width in [288, 366] {
     framing = replay.close_up(dealt, width)
     expect framing.camera.span < 960.0

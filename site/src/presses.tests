@@ -3,17 +3,14 @@ import random
 import test_tabs { BrowserTab, css, wait }
 import ./dice { roll }
 import ./helpers {
-  after_answers, cheat_in_window, clock_of, culprit_number, next_round, finger_down_at,
-  finger_move_to, heading, in_window, middle_of, on_canvas, open_with, saved_in, wait_for_freeze,
+  after_answers, cheat_in_window, clock_of, culprit_number, finger_down_at, finger_move_to, fresh,
+  heading, in_window, middle_of, next_round, on_canvas, open_with, saved_in, wait_for_freeze,
 }
 import ./physics { storm_ticks }
 import ./record { Record }
 import ./vector { Vector }
 
 with test_tabs
-
-// Its first storm is a wrong angle, whose cheat wears 2 and begins at 1.9 seconds.
-const fresh = Record { seed: 11 }
 
 const freeze = 780.0
 

@@ -1,19 +1,18 @@
 import random
 import test_tabs { BrowserTab, TestColor, css, wait }
 import ./helpers {
-  finished_replay, innocent_number, next_round, on_canvas, open_with, press_at, saved_in,
-  stage_width, wait_for_freeze,
+  all_missed_at, finished_replay, fresh, innocent_number, next_round, on_canvas, open_with,
+  press_at, saved_in, stage_width, wait_for_freeze,
 }
 import ./level { Level }
 import ./physics
-import ./record { Outcome, Record }
+import ./record { Record }
 import ./vector { Vector }
 import ./violation { Kind }
 import ./words
 
 with test_tabs
 
-const fresh = Record { seed: 11 }
 const slider = "Moment in the replay"
 
 fn after_a_miss() -> BrowserTab {
@@ -190,8 +189,7 @@ test "the two paths can be told apart, for each kind at any level and on any scr
   var rng = random.new(Int(kind))
   for _ in 0..3 {
     level = Level(1 + rng.below(10))
-    outcomes = Kind.all.map(it => Outcome { kind: it, level, is_caught: false })
-    var saved = Record { seed: u32(rng.below(1 << 30)), outcomes }
+    var saved = all_missed_at(level, u32(rng.below(1 << 30)))
     while saved.next_ticket().kind != kind { saved.seed += 1 }
 
     tab = finished_replay(saved, 1, 320 + rng.below(1000), 800)

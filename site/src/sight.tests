@@ -1,13 +1,13 @@
 import json
 import random
 import test_tabs { BrowserTab, css, wait }
-import ./helpers { clock_of, heading, open_with, saved_in, wait_for_freeze }
+import ./helpers { clock_of, fresh, heading, open_with, saved_in, wait_for_freeze }
 import ./record { Record }
 
 with test_tabs
 
 // Its first storm has a slow fall, which starts 1.5 seconds in.
-const fresh = Record { seed: 4 }
+const early_cheat = Record { seed: 4 }
 
 const too_large = "The storm is waiting. Zoom out or enlarge the window, so that all of it fits."
 
@@ -16,7 +16,7 @@ fn turn_wheel(tab: BrowserTab, pixels: F64) { tab.scroll_by(css("main"), 0.0, pi
 test "a storm that's scrolled away waits, and goes on from there once the stage is back" {
   set_time_limit(120s)
   (across, down) = each((390, 660), (844, 390), (1280, 600))
-  tab = open_with(fresh, width: across, height: down)
+  tab = open_with(early_cheat, width: across, height: down)
   tab.click("Begin the watch")
   wait(300ms)
   if each(true, false) { tab.press("space") } else { turn_wheel(tab, 600.0) }
@@ -35,7 +35,7 @@ test "a storm that's scrolled away waits, and goes on from there once the stage 
 
 test "a storm that's waiting says so in the window, and offers a way back" {
   offer = "The storm is waiting. Go back to it"
-  tab = open_with(fresh, width: 390, height: 660)
+  tab = open_with(early_cheat, width: 390, height: 660)
   tab.click("Begin the watch")
   wait(300ms)
   expect not tab.is_visible(offer)
@@ -54,7 +54,7 @@ test "a storm that's waiting says so in the window, and offers a way back" {
 }
 
 test "the words about waiting fit a window that's narrower than one line of them" {
-  tab = open_with(fresh, width: 240, height: each(400, 120))
+  tab = open_with(early_cheat, width: 240, height: each(400, 120))
   tab.press("n")
   tab.press("end")
   wait(200ms)
@@ -79,7 +79,7 @@ test "a storm moves just while the stage is shown, however the page or the windo
   set_time_limit(120s)
   var rng = random.new(each(0..4))
   var down = 660, verdicts = Set<Bool>()
-  tab = open_with(fresh, width: 390, height: down)
+  tab = open_with(early_cheat, width: 390, height: down)
   tab.press("n")
   for _ in 0..24 {
     match rng.below(4) {
@@ -102,10 +102,10 @@ test "a storm moves just while the stage is shown, however the page or the windo
 
 test "a storm begins with the stage shown if it fits, in a short window scrolled to either end" {
   set_time_limit(120s)
-  tab = open_with(fresh)
+  tab = open_with(early_cheat)
   for down in [150, 200, 216, 240, 279, 300] {
     for key in ["home", "end"] {
-      tab.store(:local, "record", json.encode(fresh))
+      tab.store(:local, "record", json.encode(early_cheat))
       tab.resize(600, down)
       tab.reload()
       tab.press(key)
@@ -121,7 +121,7 @@ test "a storm begins with the stage shown if it fits, in a short window scrolled
 test "in a window that's too small for the stage, a storm waits until the window is larger" {
   set_time_limit(120s)
   (across, down) = each((640, 160), (600, 200))
-  tab = open_with(fresh, width: across, height: down)
+  tab = open_with(early_cheat, width: across, height: down)
   tab.click("Begin the watch")
   wait(10s)
   expect heading(tab) == "Watch the hail" and clock_of(tab) == 0.0
@@ -133,7 +133,7 @@ test "in a window that's too small for the stage, a storm waits until the window
 }
 
 test "a storm that comes back frozen doesn't wait, even in a window that's too small for it" {
-  tab = open_with(Record { seed: 11, looks_used: 2 }, width: 640, height: 160)
+  tab = open_with(Record { ..fresh, looks_used: 2 }, width: 640, height: 160)
   tab.press("n")
   wait(200ms)
   expect heading(tab) == "Which one cheated?" and not is_stage_shown(tab, 160)

@@ -1,10 +1,10 @@
 import test_tabs { css, wait }
-import ../helpers { culprit_number, heading, next_round, open_with, saved_in, wait_for_freeze }
+import ../helpers {
+  culprit_number, fresh, heading, next_round, open_with, saved_in, wait_for_freeze,
+}
 import ../record { Record }
 
 with test_tabs
-
-const fresh = Record { seed: 21 }
 
 test "a whole round can be played by keyboard" {
   tab = open_with(fresh)

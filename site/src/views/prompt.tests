@@ -1,14 +1,13 @@
 import test_tabs { BrowserTab, css, role, wait }
 import ../helpers {
-  Refusing, after_answers, clock_of, heading, next_round, open_link, open_with, press_at, saved_in,
-  wait_for_freeze,
+  Refusing, after_answers, all_caught, clock_of, fresh, heading, link_to_next, next_round,
+  open_with, press_at, saved_in, wait_for_freeze,
 }
 import ../physics { position_at }
 import ../record { Record }
 
 with test_tabs
 
-const fresh = Record { seed: 11 }
 const was_copied = "The link was copied."
 
 // The link is a whole one, but a test's tab is given just what follows the host.
@@ -32,11 +31,11 @@ test "a link that's copied at the freeze uses no look, and a friend catches the 
   tab.click("Begin the watch")
   wait_for_freeze()
   link = copy_link(tab)
-  expect link == "/?storm={fresh.next_ticket().recipe().code()}"
+  expect link == link_to_next(fresh)
   expect saved_in(tab) == Record { ..fresh, looks_used: 1 } and tab.is_visible("Watch once more")
   tab.close()
 
-  friend = open_link(link)
+  friend = open_with(none, address: link, browser: "friend")
   expect heading(friend) == "A friend's storm"
   watch(friend)
   expect copy_link(friend) == link
@@ -65,7 +64,7 @@ test "a link from the verdict has the level that was played, and a friend can pa
   // A first look's pick is too soon until just after 3.25 seconds.
   dealt = next_round(after_answers(["", "C", "", ""]))
   expect dealt.violation.start == 390
-  early = open_link(link)
+  early = open_with(none, address: link, browser: "friend")
   early.click("Watch it")
   wait(3100ms)
   press_at(early, position_at(dealt.false_flight(), clock_of(early)))
@@ -73,7 +72,7 @@ test "a link from the verdict has the level that was played, and a friend can pa
   early.close()
 
   for browser in ["friend", "third"] {
-    friend = open_link(link, browser: browser)
+    friend = open_with(none, address: link, browser: browser)
     watch(friend)
     friend.press("9")
     expect heading(friend) == "Caught it" and account(friend) == told
@@ -83,26 +82,21 @@ test "a link from the verdict has the level that was played, and a friend can pa
   }
 }
 
-fn after_catches(seed: u32, count: Int) -> Record {
-  var saved = Record { seed }
-  for _ in 0..count { _ = saved.add(saved.next_ticket(), true) }
-  saved
-}
-
 test "a friend's storm keeps its level, and doesn't end a watch that has one storm to go" {
   set_time_limit(120s)
-  tab = open_with(after_catches(11, 24))
+  tab = open_with(after_answers(all_caught, storms: 24))
   tab.click("Next storm")
   wait_for_freeze()
   link = copy_link(tab)
   tab.close()
 
-  friend = open_link(link, saved: after_catches(4, 11))
+  own = after_answers(all_caught, seed: 4, storms: 11)
+  friend = open_with(own, address: link, browser: "friend")
   watch(friend)
   friend.press("1")
   expect heading(friend) == "Caught it" and account(friend).contains("It fell too slowly")
   expect friend.is_visible("This was a friend's storm, at level 10, and isn't counted.")
-  expect saved_in(friend) == after_catches(4, 11) and friend.is_visible("Next storm")
+  expect saved_in(friend) == own and friend.is_visible("Next storm")
   expect not friend.is_visible("See your reading")
   expect not friend.is_visible(role(:button, "Your reading"))
 }
@@ -113,7 +107,7 @@ test "the verdict says that a kind stays where it is, at the lowest level and at
     (0, "It got away", "This kind stays at level 1."),
     (24, "Caught it", "This kind stays at level 10, the subtlest there is."),
   )
-  tab = open_with(after_catches(11, catches))
+  tab = open_with(after_answers(all_caught, storms: catches))
   tab.press("n")
   wait_for_freeze()
   tab.press("1")
@@ -158,8 +152,8 @@ fn expect_room_to_copy(tab: BrowserTab, across: Int, down: Int) {
 test "the link can be copied without scrolling, and the longest verdict doesn't move the buttons" {
   set_time_limit(120s)
   (across, down) = each((390, 660), (1280, 800))
-  sent = after_catches(11, 24)
-  tab = open_link("/?storm={sent.next_ticket().recipe().code()}")
+  sent = after_answers(all_caught, storms: 24)
+  tab = open_with(none, address: link_to_next(sent))
   tab.resize(across, down)
   top = tab.bounding_box("Watch it").y
   watch(tab)

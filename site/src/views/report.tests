@@ -9,33 +9,19 @@ with test_tabs
 
 // A player who catches every early turn, wrong angles up to level 3, high rebounds at level 1 and
 // no slow falls.
-fn played(storms: Int) -> Record {
-  var saved = Record { seed: 4 }
-  for _ in 0..storms {
-    ticket = saved.next_ticket()
-    limit = match ticket.kind {
-      :early_turn => 10
-      :wrong_angle => 3
-      :high_bounce => 1
-      :slow_fall => 0
-    }
-
-    _ = saved.add(ticket, ticket.level <= limit)
-  }
-
-  saved
-}
+const uneven: List<Text> = ["CMM", "CCMMC", "CCCC", "MMMMM"]
 
 fn column(tab: BrowserTab, number: Int) -> List<Text> {
   tab.texts(css(".report tbody tr > :nth-child({number})"))
 }
 
 test "the twelfth storm leads to the reading, and from there to the next watch" {
-  tab = open_with(played(11))
+  saved = after_answers(uneven, seed: 4, storms: 11)
+  tab = open_with(saved)
   expect not tab.is_visible(role(:button, "Your reading"))
   tab.click("Next storm")
   wait_for_freeze()
-  tab.click("Stone {culprit_number(next_round(played(11)))}")
+  tab.click("Stone {culprit_number(next_round(saved))}")
   expect tab.is_visible("Watch 1, storm 12 of 12")
   tab.click("See your reading")
 
@@ -49,7 +35,8 @@ test "the twelfth storm leads to the reading, and from there to the next watch" 
 }
 
 test "the main button offers the reading for as long as the twelfth verdict is on the stage" {
-  tab = open_with(Record { ..played(11), looks_used: 2 })
+  saved = after_answers(uneven, seed: 4, storms: 11)
+  tab = open_with(Record { ..saved, looks_used: 2 })
   tab.press("n")
   tab.press("1")
   tab.press("n")
@@ -61,7 +48,7 @@ test "the main button offers the reading for as long as the twelfth verdict is o
 }
 
 test "the reading ranks the kinds by points, and leaves out a watch that's under way" {
-  tab = open_with(played(17))
+  tab = open_with(after_answers(uneven, seed: 4, storms: 17))
   tab.click("Your reading")
   expect tab.has_text(css(".eyebrow"), "after 1 watch")
   expect column(tab, 1)
@@ -160,7 +147,7 @@ test "the details' last column is never cut off" {
 }
 
 test "the reading can be copied, and closed" {
-  tab = open_with(played(12))
+  tab = open_with(after_answers(uneven, seed: 4, storms: 12))
   tab.click("Your reading")
   tab.click("Copy to share")
   expect tab.copied() == """
@@ -177,7 +164,7 @@ test "the reading can be copied, and closed" {
 }
 
 test "if the browser refuses to copy the reading, the page says so" with Copier = Refusing {} {
-  tab = open_with(played(12))
+  tab = open_with(after_answers(uneven, seed: 4, storms: 12))
   tab.click("Your reading")
   tab.click("Copy to share")
   expect tab.is_visible("This browser wouldn't copy it.")
@@ -185,10 +172,11 @@ test "if the browser refuses to copy the reading, the page says so" with Copier 
 }
 
 test "starting over asks first, and then forgets everything" {
-  tab = open_with(played(5))
+  saved = after_answers(uneven, seed: 4, storms: 5)
+  tab = open_with(saved)
   tab.click("Start over")
   tab.press("escape")
-  expect saved_in(tab) == played(5)
+  expect saved_in(tab) == saved
   tab.click("Start over")
   tab.click("Forget them")
   expect saved_in(tab).outcomes.is_empty() and saved_in(tab).seed != 4
@@ -196,7 +184,7 @@ test "starting over asks first, and then forgets everything" {
 }
 
 test "no key starts a storm behind a dialog" {
-  tab = open_with(played(13))
+  tab = open_with(after_answers(uneven, seed: 4, storms: 13))
   tab.click(each("Start over", "Your reading"))
   tab.press("n")
   expect tab.is_visible(role(:dialog)) and heading(tab) == "One stone will cheat"
@@ -206,7 +194,7 @@ const unreadable = "Your saved record couldn't be read, so play starts afresh."
 
 test "a saved record that can't be read gives a fresh start, says so and is kept" {
   text = each("not a record", `{"seed":1,"outcomes":[{"kind":"teleport"}]}`)
-  tab = open_with(played(5))
+  tab = open_with(after_answers(uneven, seed: 4, storms: 5))
   tab.store(:local, "record", text)
   tab.reload()
   expect tab.is_visible(unreadable)

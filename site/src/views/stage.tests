@@ -1,13 +1,13 @@
 import random
 import test_tabs { BrowserTab, css, role, wait }
 import ../dice { roll }
-import ../helpers { heading, next_round, on_canvas, open_with, press_at, saved_in, wait_for_freeze }
+import ../helpers {
+  fresh, heading, next_round, on_canvas, open_with, press_at, saved_in, wait_for_freeze,
+}
 import ../physics { storm_ticks }
 import ../record { Outcome, Record }
 
 with test_tabs
-
-const fresh = Record { seed: 31 }
 
 fn expect_in_window(tab: BrowserTab, target: Str, across: Int, down: Int) {
   box = tab.bounding_box(target)
@@ -183,11 +183,11 @@ fn gold_places(tab: BrowserTab) -> List<Vector> {
 }
 
 test "a stone that was clicked leaves no stone of the next storm gold" {
-  tab = open_with(fresh)
+  tab = open_with(Record { seed: 31 })
   tab.click("Begin the watch")
   wait_for_freeze()
 
-  // This one is in the snow, far from every stone of the next storm.
+  // With this seed, that one is in the snow, far from every stone of the next storm.
   press_at(tab, frozen_places(tab)[4])
   tab.press("n")
   wait_for_freeze()
