@@ -2,9 +2,10 @@ import json
 import test_tabs { BrowserTab, css, wait }
 import ./helpers {
   after_answers, clock_of, fresh, heading, link_to_next, main_button, next_round, open_with,
-  press_at, saved_in, wait_for_freeze,
+  saved_in, wait_for_freeze,
 }
 import ./physics { position_at }
+import ./pointers { press_at }
 import ./record { Outcome, Record }
 
 with test_tabs
@@ -21,7 +22,7 @@ test "a friend's storm can be too soon or take a second look, and each opening p
   expect heading(tab) == "A friend's storm" and tab.is_focused("Watch it")
   tab.click("Watch it")
   wait(1500ms)
-  press_at(tab, position_at(next_round(fresh).false_flight(), clock_of(tab)))
+  press_at(tab, :in_scene(position_at(next_round(fresh).false_flight(), clock_of(tab))))
   expect heading(tab) == "Too soon"
   wait(2s)
   expect tab.value("Moment in the replay") != "0"

@@ -2,9 +2,10 @@ import json
 import test_tabs { BrowserTab, css, open_tab, wait }
 import ./helpers {
   clock_of, culprit_number, fresh, heading, innocent_number, next_round, on_canvas, open_with,
-  press_at, press_cheat, saved_in, wait_for_freeze,
+  saved_in, wait_for_freeze,
 }
 import ./physics { position_at, storm_ticks }
+import ./pointers { press_at, press_cheat }
 import ./record { Outcome, Record }
 import ./vector { Vector }
 
@@ -58,7 +59,7 @@ test "the stones that are painted are the round's, and the culprit can be caught
   }
 
   expect not is_stone_at(tab, position_at(dealt.honest, clock))
-  press_at(tab, position_at(dealt.false_flight(), clock))
+  press_at(tab, :in_scene(position_at(dealt.false_flight(), clock)))
   expect heading(tab) == "Caught it"
 }
 
@@ -87,11 +88,11 @@ test "a press on the cheat before it has cheated is too soon, and a miss like an
 
 test "an early press on empty sky does nothing, and one on an honest stone is too soon" {
   (tab, dealt) = (playing_for(1500ms), next_round(fresh))
-  press_at(tab, Vector { x: 20.0, y: 200.0 })
+  press_at(tab, :in_scene(Vector { x: 20.0, y: 200.0 }))
   expect heading(tab) == "Watch the hail" and saved_in(tab).outcomes.is_empty()
   places = dealt.flights.map(flight => position_at(flight, clock_of(tab)))
   honest = places.first_where(place => place.y > 20.0 and place != places[dealt.culprit])
-  press_at(tab, honest else panic("an honest stone is in sight"))
+  press_at(tab, :in_scene(honest else panic("an honest stone is in sight")))
   expect heading(tab) == "Too soon" and tab.is_visible("Level 1 · caught 0 of 1")
 }
 
@@ -121,10 +122,10 @@ test "a press on nothing is no answer, and a second press on a stone isn't anoth
   (tab, dealt) = (open_with(fresh), next_round(fresh))
   tab.click("Begin the watch")
   wait_for_freeze()
-  press_at(tab, Vector { x: 480.0, y: 650.0 })
+  press_at(tab, :in_scene(Vector { x: 480.0, y: 650.0 }))
   expect heading(tab) == "Which one cheated?"
-  press_at(tab, dealt.flights[(dealt.culprit + 1) % 9][storm_ticks].position)
-  press_at(tab, dealt.false_flight()[storm_ticks].position)
+  press_at(tab, :in_scene(dealt.flights[(dealt.culprit + 1) % 9][storm_ticks].position))
+  press_at(tab, :in_scene(dealt.false_flight()[storm_ticks].position))
   expect heading(tab) == "It got away" and saved_in(tab).outcomes.size == 1
 }
 

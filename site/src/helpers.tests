@@ -4,7 +4,7 @@ import test_tabs { BrowserTab, css, open_blank_tab, wait }
 import ./copier { Copier }
 import ./dealer
 import ./level { Level }
-import ./physics { position_at, storm_ticks }
+import ./physics { storm_ticks }
 import ./record { Outcome, Record }
 import ./round { Round }
 import ./vector { Vector }
@@ -88,45 +88,6 @@ pub fn innocent_number(dealt: Round) -> Int { culprit_number(dealt) % 9 + 1 }
 // A point of the whole scene, in pixels from the corner of the canvas.
 pub fn on_canvas(tab: BrowserTab, point: Vector) -> Vector {
   point * (tab.bounding_box(css("#hail")).width / 960.0)
-}
-
-pub fn press_at(tab: BrowserTab, point: Vector) {
-  pixel = on_canvas(tab, point)
-  tab.point_at(css("#hail"), pixel.x, pixel.y)
-  tab.pointer_down()
-  tab.pointer_up()
-}
-
-// Puts a finger on a point of the window, or slides it there.
-pub fn finger_down_at(tab: BrowserTab, point: Vector, finger: Int = 1) {
-  page = tab.bounding_box(css("body"))
-  tab.finger_down(css("body"), point.x - page.x, point.y - page.y, finger: finger)
-}
-
-pub fn finger_move_to(tab: BrowserTab, point: Vector, finger: Int = 1) {
-  page = tab.bounding_box(css("body"))
-  tab.finger_move(css("body"), point.x - page.x, point.y - page.y, finger: finger)
-}
-
-// A point of the whole scene, in pixels from the corner of the window.
-pub fn in_window(tab: BrowserTab, point: Vector) -> Vector {
-  stage = tab.bounding_box(css("#hail"))
-  Vector { x: stage.x, y: stage.y } + on_canvas(tab, point)
-}
-
-pub fn middle_of(tab: BrowserTab, target: Str) -> Vector {
-  box = tab.bounding_box(target)
-  Vector { x: box.x + box.width / 2.0, y: box.y + box.height / 2.0 }
-}
-
-// Where in the window the cheat of the storm that's due is, at this clock.
-pub fn cheat_in_window(tab: BrowserTab, clock: F64) -> Vector {
-  in_window(tab, position_at(next_round(saved_in(tab)).false_flight(), clock))
-}
-
-// Presses the cheat of the storm that's due, while it's still falling.
-pub fn press_cheat(tab: BrowserTab) {
-  press_at(tab, position_at(next_round(saved_in(tab)).false_flight(), clock_of(tab)))
 }
 
 pub fn heading(tab: BrowserTab) -> Text { tab.texts(css(".prompt h2")).join("") }

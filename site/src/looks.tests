@@ -2,9 +2,9 @@ import json
 import random
 import test_tabs { BrowserTab, css, open_tab, wait }
 import ./helpers {
-  clock_of, culprit_number, fresh, heading, next_round, open_with, press_cheat, saved_in,
-  wait_for_freeze,
+  clock_of, culprit_number, fresh, heading, next_round, open_with, saved_in, wait_for_freeze,
 }
+import ./pointers { press_cheat }
 import ./record { Outcome, Record }
 
 with test_tabs

@@ -3,10 +3,12 @@ import random
 import test_tabs { BrowserTab, css, wait }
 import ./dice { roll }
 import ./helpers {
-  after_answers, cheat_in_window, clock_of, culprit_number, finger_down_at, finger_move_to, fresh,
-  heading, in_window, middle_of, next_round, on_canvas, open_with, saved_in, wait_for_freeze,
+  after_answers, clock_of, culprit_number, fresh, heading, next_round, open_with, saved_in,
+  wait_for_freeze,
 }
-import ./physics { storm_ticks }
+import ./pointers {
+  Pointer, Spot, beside, cheat_at, let_go, middle_of, point_mouse, press_at, put_down, slide_to,
+}
 import ./record { Record }
 import ./vector { Vector }
 
@@ -17,10 +19,10 @@ const freeze = 780.0
 // Its next storm is a wrong angle at level 3, whose cheat wears 9.
 fn one_catch() -> Record { after_answers(["", "C", "", ""]) }
 
-fn swipe(tab: BrowserTab, from: Vector, down: F64) {
-  finger_down_at(tab, from)
-  finger_move_to(tab, from + Vector { y: down })
-  tab.finger_up()
+fn swipe(tab: BrowserTab, from: Spot, down: F64) {
+  put_down(tab, from, :finger)
+  slide_to(tab, beside(tab, from, Vector { y: down }))
+  let_go(tab, :finger)
   wait(100ms)
 }
 
@@ -31,12 +33,12 @@ test "a swipe on a waiting storm brings the stage back, and is no answer" {
   tab = open_with(one_catch(), width: 390, height: 660, has_touch: true)
   tab.tap("Next storm")
   wait(2600ms)
-  swipe(tab, Vector { x: 200.0, y: 500.0 }, -140.0)
+  swipe(tab, :in_window(Vector { x: 200.0, y: 500.0 }), -140.0)
   stopped_at = clock_of(tab)
   wait(1s)
   expect stage_top(tab) < -1.0 and clock_of(tab) == stopped_at
 
-  swipe(tab, Vector { x: 300.0, y: 110.0 }, 140.0)
+  swipe(tab, :in_window(Vector { x: 300.0, y: 110.0 }), 140.0)
   expect saved_in(tab) == Record { ..one_catch(), looks_used: 1 }
   expect stage_top(tab) >= 0.0 and stopped_at < clock_of(tab) < stopped_at + 30.0
 }
@@ -47,7 +49,7 @@ test "a swipe from a frozen stone scrolls to the buttons, and is no answer" {
   tab.tap("Begin the watch")
   wait_for_freeze()
   expect tab.bounding_box("Watch once more").y > 480.0
-  swipe(tab, Vector { x: 260.0, y: 160.0 }, -120.0)
+  swipe(tab, :in_window(Vector { x: 260.0, y: 160.0 }), -120.0)
   expect saved_in(tab) == Record { ..fresh, looks_used: 1 }
   button = tab.bounding_box("Watch once more")
   expect button.y + button.height <= 480.0
@@ -60,14 +62,14 @@ test "a touch on a stone that's interrupted, or joined by a second finger, is no
   tab = open_with(fresh, width: 320, height: 480, has_touch: true)
   tab.tap("Begin the watch")
   wait_for_freeze()
-  finger_down_at(tab, cheat_in_window(tab, freeze))
+  put_down(tab, cheat_at(tab, freeze), :finger)
   tab.cancel_touch()
   expect heading(tab) == "Which one cheated?"
 
-  finger_down_at(tab, cheat_in_window(tab, freeze))
-  finger_down_at(tab, Vector { x: 160.0, y: 400.0 }, finger: 2)
-  tab.finger_up(finger: 2)
-  tab.finger_up()
+  put_down(tab, cheat_at(tab, freeze), :finger)
+  put_down(tab, :in_window(Vector { x: 160.0, y: 400.0 }), :second_finger)
+  let_go(tab, :second_finger)
+  let_go(tab, :finger)
   expect heading(tab) == "Which one cheated?" and saved_in(tab).outcomes.is_empty()
 }
 
@@ -80,12 +82,12 @@ test "a tap is judged by where and when the finger came down, once it has lifted
   tab = open_with(fresh, width: 390, height: 660, has_touch: true)
   tab.tap("Begin the watch")
   wait(down_at)
-  spot = cheat_in_window(tab, clock_of(tab))
-  finger_down_at(tab, spot)
-  finger_move_to(tab, spot + Vector { x: 5.0 })
+  spot = cheat_at(tab, clock_of(tab))
+  put_down(tab, spot, :finger)
+  slide_to(tab, beside(tab, spot, Vector { x: 5.0 }))
   wait(300ms)
   expect heading(tab) == "Watch the hail" and clock_of(tab) > 228.0
-  tab.finger_up()
+  let_go(tab, :finger)
   expect heading(tab) == verdict and tab.is_visible(tally)
 }
 
@@ -94,15 +96,15 @@ test "a finger that came down before the storm or its numbers were there picks n
   tab = open_with(fresh, width: 390, height: 660, has_touch: true)
   tab.press("n")
   wait(6400ms)
-  finger_down_at(tab, middle_of(tab, css("progress")))
+  put_down(tab, middle_of(tab, css("progress")), :finger)
   wait(300ms)
-  tab.finger_up()
+  let_go(tab, :finger)
   expect heading(tab) == "Which one cheated?"
 
-  finger_down_at(tab, cheat_in_window(tab, freeze))
+  put_down(tab, cheat_at(tab, freeze), :finger)
   tab.press("r")
   wait(1s)
-  tab.finger_up()
+  let_go(tab, :finger)
   expect heading(tab) == "Watch the hail" and saved_in(tab).outcomes.is_empty()
 }
 
@@ -113,40 +115,23 @@ test "a finger that lands while the page is still scrolling only stops it" {
   tab.scroll_by(css("main"), 0.0, 20.0)
   for (pause, verdict) in [(50ms, "Which one cheated?"), (200ms, "Caught it")] {
     wait(pause)
-    finger_down_at(tab, cheat_in_window(tab, freeze))
-    tab.finger_up()
+    press_at(tab, cheat_at(tab, freeze), pointer: :finger)
     expect heading(tab) == verdict
   }
 }
 
-fn put_down(tab: BrowserTab, point: Vector, is_finger: Bool) {
-  if is_finger { return finger_down_at(tab, point) }
-  page = tab.bounding_box(css("body"))
-  tab.point_at(css("body"), point.x - page.x, point.y - page.y)
-  tab.pointer_down()
-}
-
-fn let_go(tab: BrowserTab, is_finger: Bool) {
-  if is_finger { tab.finger_up() } else { tab.pointer_up() }
-}
-
-fn click_at(tab: BrowserTab, point: Vector, is_finger: Bool) {
-  put_down(tab, point, is_finger)
-  let_go(tab, is_finger)
-}
-
 test "a double click or tap on the button doesn't answer a storm that comes back frozen" {
   set_time_limit(120s)
-  (across, down, point, is_finger) = each(
-    (700, 560, Vector { x: 185.0, y: 280.0 }, false),
-    (568, 320, Vector { x: 196.0, y: 160.0 }, true),
-    (568, 320, Vector { x: 372.0, y: 160.0 }, true),
+  (across, down, point, pointer) = each(
+    (700, 560, Vector { x: 185.0, y: 280.0 }, Pointer.mouse),
+    (568, 320, Vector { x: 196.0, y: 160.0 }, Pointer.finger),
+    (568, 320, Vector { x: 372.0, y: 160.0 }, Pointer.finger),
   )
   saved = Record { ..one_catch(), looks_used: 2 }
-  tab = open_with(saved, width: across, height: down, has_touch: is_finger)
-  click_at(tab, point, is_finger)
-  wait(if is_finger { 200ms } else { 100ms })
-  click_at(tab, point, is_finger)
+  tab = open_with(saved, width: across, height: down, has_touch: pointer == :finger)
+  press_at(tab, :in_window(point), pointer: pointer)
+  wait(if pointer == :finger { 200ms } else { 100ms })
+  press_at(tab, :in_window(point), pointer: pointer)
   expect heading(tab) == "Which one cheated?" and saved_in(tab) == saved
 
   wait(1s)
@@ -187,22 +172,22 @@ test "a touch answers just if it's a tap, on a stone or a number, whatever the s
     spot = if is_on_number {
       middle_of(tab, "Stone 2")
     } else {
-      cheat_in_window(tab, if phase == :frozen { freeze } else { clock_of(tab) })
+      cheat_at(tab, if phase == :frozen { freeze } else { clock_of(tab) })
     }
 
     // The other finger may be on the stage or the card. A browser's own taps can stray by 15.
-    other = Vector { x: 200.0, y: if rng.below(2) == 0 { 200.0 } else { 480.0 } }
+    other = Spot.in_window(Vector { x: 200.0, y: if rng.below(2) == 0 { 200.0 } else { 480.0 } })
     is_stray = mishap is :strays | :strays_and_returns
     distance = if is_stray { roll(edit rng, 11.0, 15.0) } else { roll(edit rng, 0.0, 9.0) }
-    if mishap == :comes_second { finger_down_at(tab, other, finger: 2) }
-    finger_down_at(tab, spot)
-    finger_move_to(tab, spot + Vector { x: distance }.rotated(roll(edit rng, 0.0, 6.3)))
-    if mishap == :strays_and_returns { finger_move_to(tab, spot) }
-    if mishap == :joined { finger_down_at(tab, other, finger: 2) }
-    if mishap is :joined | :comes_second { tab.finger_up(finger: 2) }
+    if mishap == :comes_second { put_down(tab, other, :second_finger) }
+    put_down(tab, spot, :finger)
+    slide_to(tab, beside(tab, spot, Vector { x: distance }.rotated(roll(edit rng, 0.0, 6.3))))
+    if mishap == :strays_and_returns { slide_to(tab, spot) }
+    if mishap == :joined { put_down(tab, other, :second_finger) }
+    if mishap is :joined | :comes_second { let_go(tab, :second_finger) }
     wait(Duration.from_ms(rng.below(200)))
     expect saved_in(tab).outcomes.is_empty()
-    if mishap == :interrupted { tab.cancel_touch() } else { tab.finger_up() }
+    if mishap == :interrupted { tab.cancel_touch() } else { let_go(tab, :finger) }
     expect saved_in(tab).outcomes.map(it => it.is_caught)
       == if mishap == :no_mishap { List.filled(1, true) } else { [] }
   }
@@ -217,7 +202,7 @@ test "a swipe from anywhere on the stage moves the page, unless the hail is fall
   for _ in 0..4 {
     before = stage_top(tab)
     from = Vector { x: roll(edit rng, 20.0, 940.0), y: roll(edit rng, 400.0, 700.0) }
-    swipe(tab, in_window(tab, from), -roll(edit rng, 25.0, 40.0))
+    swipe(tab, :in_scene(from), -roll(edit rng, 25.0, 40.0))
     expect (stage_top(tab) < before) == (phase != :falling) and saved_in(tab).outcomes.is_empty()
   }
 }
@@ -247,9 +232,9 @@ fn arrive(tab: BrowserTab, arrival: Arrival) -> Int {
 
 test "a press picks just if it comes down half a second after the storm, however that arrived" {
   set_time_limit(120s)
-  (arrival, is_finger) = (each(Arrival.all), each(false, true))
-  var rng = random.new(2 * Int(arrival) + Int(is_finger))
-  tab = open_with(fresh, width: 390, height: 660, has_touch: is_finger)
+  (arrival, pointer) = (each(Arrival.all), each(Pointer.mouse, Pointer.finger))
+  var rng = random.new(2 * Int(arrival) + Int(pointer))
+  tab = open_with(fresh, width: 390, height: 660, has_touch: pointer == :finger)
   number = arrive(tab, arrival)
   answers = saved_in(tab).outcomes.size
 
@@ -258,16 +243,16 @@ test "a press picks just if it comes down half a second after the storm, however
     expect saved_in(tab).outcomes.size == answers
     wait(pause)
     spot = if arrival == :going_back {
-      cheat_in_window(tab, clock_of(tab))
+      cheat_at(tab, clock_of(tab))
     } else if rng.below(2) == 0 {
-      cheat_in_window(tab, freeze)
+      cheat_at(tab, freeze)
     } else {
       middle_of(tab, "Stone {number}")
     }
 
-    put_down(tab, spot, is_finger)
+    put_down(tab, spot, pointer)
     wait(hold)
-    let_go(tab, is_finger)
+    let_go(tab, pointer)
   }
 
   expect heading(tab) == "Caught it"
@@ -284,11 +269,9 @@ test "a right click on the cheat picks nothing, though a left one there does" {
   tab = open_with(Record { ..fresh, looks_used: 2 })
   tab.press("n")
   wait(1s)
-  cheat = on_canvas(tab, next_round(fresh).false_flight()[storm_ticks].position)
-  tab.point_at(css("#hail"), cheat.x, cheat.y)
+  point_mouse(tab, cheat_at(tab, freeze))
   tab.right_click(css("#hail"))
   expect heading(tab) == "Which one cheated?" and saved_in(tab).outcomes.is_empty()
-  tab.pointer_down()
-  tab.pointer_up()
+  press_at(tab, cheat_at(tab, freeze))
   expect heading(tab) == "Caught it"
 }

@@ -2,10 +2,11 @@ import random
 import test_tabs { BrowserTab, TestColor, css, wait }
 import ./helpers {
   all_missed_at, finished_replay, fresh, innocent_number, next_round, on_canvas, open_with,
-  press_at, saved_in, stage_width, wait_for_freeze,
+  saved_in, stage_width, wait_for_freeze,
 }
 import ./level { Level }
 import ./physics
+import ./pointers { beside, press_at }
 import ./record { Record }
 import ./vector { Vector }
 import ./violation { Kind }
@@ -84,7 +85,7 @@ test "the stone that was wrongly picked has a gold ring, and no other has" {
   expect dealt.culprit != picked
   tab.click("Begin the watch")
   wait_for_freeze()
-  press_at(tab, dealt.flights[picked][physics.storm_ticks].position)
+  press_at(tab, :in_scene(dealt.flights[picked][physics.storm_ticks].position))
   tab.click("Zoom out")
   wait(5s)
   var ringed = List<Int>()

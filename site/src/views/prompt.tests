@@ -1,9 +1,10 @@
 import test_tabs { BrowserTab, css, role, wait }
 import ../helpers {
   Refusing, after_answers, all_caught, clock_of, fresh, heading, link_to_next, next_round,
-  open_with, press_at, saved_in, wait_for_freeze,
+  open_with, saved_in, wait_for_freeze,
 }
 import ../physics { position_at }
+import ../pointers { press_at }
 import ../record { Record }
 
 with test_tabs
@@ -67,7 +68,7 @@ test "a link from the verdict has the level that was played, and a friend can pa
   early = open_with(none, address: link, browser: "friend")
   early.click("Watch it")
   wait(3100ms)
-  press_at(early, position_at(dealt.false_flight(), clock_of(early)))
+  press_at(early, :in_scene(position_at(dealt.false_flight(), clock_of(early))))
   expect heading(early) == "Too soon"
   early.close()
 

@@ -1,10 +1,9 @@
 import random
 import test_tabs { BrowserTab, css, role, wait }
 import ../dice { roll }
-import ../helpers {
-  fresh, heading, next_round, on_canvas, open_with, press_at, saved_in, wait_for_freeze,
-}
+import ../helpers { fresh, heading, next_round, on_canvas, open_with, saved_in, wait_for_freeze }
 import ../physics { storm_ticks }
+import ../pointers { point_mouse, press_at }
 import ../record { Outcome, Record }
 
 with test_tabs
@@ -101,9 +100,7 @@ test "on a phone, a finger catches the stone under it, and the replay is in the 
   tab.click("Begin the watch")
   wait_for_freeze()
   expect_in_window(tab, css(".lineup"), 320, 480)
-  spot = on_canvas(tab, dealt.false_flight()[storm_ticks].position)
-  tab.finger_down(css("#hail"), spot.x, spot.y)
-  tab.finger_up()
+  press_at(tab, :in_scene(dealt.false_flight()[storm_ticks].position), pointer: :finger)
   wait(100ms)
   expect heading(tab) == "Caught it"
   expect_in_window(tab, css("#stage"), 320, 480)
@@ -160,8 +157,7 @@ test "a frozen storm is painted again at a new size, with each number on its sto
 
   // The stone that's pointed at turns gold, and the others stay white.
   places = dealt.flights.map(flight => flight[storm_ticks].position)
-  pointer = on_canvas(tab, places[4])
-  tab.point_at(css("#hail"), pointer.x, pointer.y)
+  point_mouse(tab, :in_scene(places[4]))
   wait(100ms)
   for i, place in places {
     rim = on_canvas(tab, place + Vector { x: 10.5 })
@@ -188,7 +184,7 @@ test "a stone that was clicked leaves no stone of the next storm gold" {
   wait_for_freeze()
 
   // With this seed, that one is in the snow, far from every stone of the next storm.
-  press_at(tab, frozen_places(tab)[4])
+  press_at(tab, :in_scene(frozen_places(tab)[4]))
   tab.press("n")
   wait_for_freeze()
   expect gold_places(tab).is_empty()
@@ -203,16 +199,15 @@ test "the gold stone is the one that a press picks, whenever the pointer got the
   for phase in Phase.all.reversed() + Phase.all {
     (dealt, stone) = (next_round(saved_in(tab)), rng.below(9))
     place = dealt.flights[stone][storm_ticks].position
-    pointer = on_canvas(tab, place)
-    if phase == :before_storm { tab.point_at(css("#hail"), pointer.x, pointer.y) }
+    if phase == :before_storm { point_mouse(tab, :in_scene(place)) }
     tab.press("n")
-    if phase == :falling { tab.point_at(css("#hail"), pointer.x, pointer.y) }
+    if phase == :falling { point_mouse(tab, :in_scene(place)) }
     wait_for_freeze()
     if phase == :frozen {
       tab.hover(css("h1"))
       wait(100ms)
       expect gold_places(tab).is_empty()
-      tab.point_at(css("#hail"), pointer.x, pointer.y)
+      point_mouse(tab, :in_scene(place))
       wait(100ms)
     }
 
