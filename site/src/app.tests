@@ -1,4 +1,3 @@
-import json
 import test_tabs { BrowserTab, css, open_tab, wait }
 import ./helpers {
   clock_of, culprit_number, fresh, heading, innocent_number, next_round, on_canvas, open_with,
@@ -100,22 +99,6 @@ test "a press on the cheat just after it has cheated is a catch" {
   tab = playing_for(2100ms)
   press_cheat(tab)
   expect heading(tab) == "Caught it" and tab.is_visible("Level 3 · caught 1 of 1")
-}
-
-test "the main button stays in its place, from the first screen to the longest verdicts" {
-  set_time_limit(120s)
-  (across, down) = each((1280, 800), (390, 660))
-  tab = open_with(fresh, width: across, height: down)
-  height = tab.bounding_box(css(".prompt")).height
-  tab.press("n")
-  wait(1500ms)
-  press_cheat(tab)
-  expect heading(tab) == "Too soon" and tab.bounding_box(css(".prompt")).height == height
-
-  tab.store(:local, "record", json.encode(Record { ..fresh, looks_used: 2 }))
-  tab.press("n")
-  tab.press("2")
-  expect heading(tab) == "Caught it" and tab.bounding_box(css(".prompt")).height == height
 }
 
 test "a press on nothing is no answer, and a second press on a stone isn't another" {

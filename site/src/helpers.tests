@@ -90,6 +90,18 @@ pub fn on_canvas(tab: BrowserTab, point: Vector) -> Vector {
   point * (tab.bounding_box(css("#hail")).width / 960.0)
 }
 
+pub const last_look = "This is your last look at this storm."
+pub const was_copied = "The link was copied."
+
+// Presses "Copy link". The link is a whole one, but a test's tab is given just what follows the
+// host.
+pub fn copy_link(tab: BrowserTab) -> Text {
+  tab.click("Copy link")
+  expect tab.is_visible(was_copied)
+  whole = tab.copied()?.strip_prefix("https://") else panic("a whole link was copied")
+  "/{whole.cut('/').1 else panic("it has a path")}"
+}
+
 pub fn heading(tab: BrowserTab) -> Text { tab.texts(css(".prompt h2")).join("") }
 
 pub fn main_button(tab: BrowserTab) -> Text { tab.texts(css(".prompt .primary")).join("") }

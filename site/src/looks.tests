@@ -2,14 +2,14 @@ import json
 import random
 import test_tabs { BrowserTab, css, open_tab, wait }
 import ./helpers {
-  clock_of, culprit_number, fresh, heading, next_round, open_with, saved_in, wait_for_freeze,
+  clock_of, culprit_number, fresh, heading, last_look, next_round, open_with, saved_in,
+  wait_for_freeze,
 }
 import ./pointers { press_cheat }
 import ./record { Outcome, Record }
 
 with test_tabs
 
-const last_look = "This is your last look at this storm."
 const both_used = "Both looks at this storm are used."
 const second_look = "It took a second look."
 
