@@ -112,39 +112,6 @@ test "a press on nothing is no answer, and a second press on a stone isn't anoth
   expect heading(tab) == "It got away" and saved_in(tab).outcomes.size == 1
 }
 
-test "a storm can be watched once more, and no more than that" {
-  tab = open_with(fresh)
-  tab.click("Begin the watch")
-  wait_for_freeze()
-  tab.click("Watch once more")
-  expect heading(tab) == "Watch the hail"
-  wait_for_freeze()
-  expect not tab.is_visible("Watch once more")
-  tab.click("Stone {culprit_number(next_round(fresh))}")
-  expect heading(tab) == "Caught it"
-}
-
-test "the storm waits while the tab is hidden" {
-  tab = open_with(fresh)
-  tab.click("Begin the watch")
-  wait(1s)
-  tab.hide()
-  wait(1m)
-  tab.show()
-  wait(5s)
-  expect heading(tab) == "Watch the hail"
-}
-
-test "on a busy machine the storm slows down, so that no frame skips more than 0.05 seconds" {
-  tab = open_with(fresh)
-  tab.click("Begin the watch")
-  tab.set_frame_rate(4)
-  wait(500ms)
-  before = clock_of(tab)
-  wait(2s)
-  expect (clock_of(tab) - before).is_near(8.0 * 6.0, 1e-6)
-}
-
 test "two tabs that answer the same storm count it once" {
   set_time_limit(120s)
   (first, second) = (open_with(fresh), open_with(none))

@@ -33,6 +33,10 @@ pub fn after_answers(answers: [Text], seed: u32 = 11, storms: Int? = none) -> Re
 pub const all_caught: List<Text> = List.filled(4, "C".repeat(36))
 pub const all_missed: List<Text> = List.filled(4, "M".repeat(36))
 
+// With seed 4, these are from a player who catches every early turn, wrong angles up to level 3,
+// high rebounds at level 1 and no slow falls.
+pub const uneven: List<Text> = ["CMM", "CCMMC", "CCCC", "MMMMM"]
+
 // A made-up record in which every kind has just been missed at `level`. So its next storm is one
 // level lower, unless that's 1 already.
 pub fn all_missed_at(level: Level, seed: u32) -> Record {
@@ -125,4 +129,10 @@ pub data Refusing {}
 
 pub Refusing is Copier {
   fn write(self, _text: Str) -> Copier.write { :refused }
+}
+
+pub fn expect_in_window(tab: BrowserTab, target: Str, across: Int, down: Int) {
+  box = tab.bounding_box(target)
+  expect box.x >= 0.0 and box.x + box.width <= F64(across)
+  expect box.y >= -0.5 and box.y + box.height <= F64(down) + 0.5
 }

@@ -21,6 +21,18 @@ fn begin_after_reload(tab: BrowserTab) {
   tab.click("Begin the watch")
 }
 
+test "a storm can be watched once more, and no more than that" {
+  tab = open_with(fresh)
+  tab.click("Begin the watch")
+  wait_for_freeze()
+  tab.click("Watch once more")
+  expect heading(tab) == "Watch the hail"
+  wait_for_freeze()
+  expect not tab.is_visible("Watch once more")
+  tab.click("Stone {culprit_number(next_round(fresh))}")
+  expect heading(tab) == "Caught it"
+}
+
 test "a reload uses up the second look, and after another the storm comes back frozen" {
   set_time_limit(120s)
   tab = open_with(fresh)

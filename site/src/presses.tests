@@ -3,8 +3,8 @@ import random
 import test_tabs { BrowserTab, css, wait }
 import ./dice { roll }
 import ./helpers {
-  after_answers, clock_of, culprit_number, fresh, heading, next_round, open_with, saved_in,
-  wait_for_freeze,
+  after_answers, clock_of, culprit_number, expect_in_window, fresh, heading, next_round, open_with,
+  saved_in, wait_for_freeze,
 }
 import ./pointers {
   Pointer, Spot, beside, cheat_at, let_go, middle_of, point_mouse, press_at, put_down, slide_to,
@@ -27,6 +27,17 @@ fn swipe(tab: BrowserTab, from: Spot, down: F64) {
 }
 
 fn stage_top(tab: BrowserTab) -> F64 { tab.bounding_box(css("#stage")).y }
+
+test "on a phone, a finger catches the stone under it, and the replay is in the window" {
+  tab = open_with(fresh, width: 320, height: 480)
+  tab.click("Begin the watch")
+  wait_for_freeze()
+  expect_in_window(tab, css(".lineup"), 320, 480)
+  press_at(tab, cheat_at(tab, freeze), pointer: :finger)
+  wait(100ms)
+  expect heading(tab) == "Caught it"
+  expect_in_window(tab, css("#stage"), 320, 480)
+}
 
 test "a swipe on a waiting storm brings the stage back, and is no answer" {
   set_time_limit(120s)

@@ -1,8 +1,11 @@
+// Keeping the storm in view: on the screen, a frame at a time, and with nothing over it.
 import json
 import random
-import test_tabs { BrowserTab, css, wait }
-import ./helpers { clock_of, fresh, heading, open_with, saved_in, wait_for_freeze }
-import ./record { Record }
+import test_tabs { BrowserTab, css, role, wait }
+import ./helpers {
+  clock_of, expect_in_window, fresh, heading, open_with, saved_in, wait_for_freeze,
+}
+import ./record { Outcome, Record }
 
 with test_tabs
 
@@ -12,6 +15,40 @@ const early_cheat = Record { seed: 4 }
 const too_large = "The storm is waiting. Zoom out or enlarge the window, so that all of it fits."
 
 fn turn_wheel(tab: BrowserTab, pixels: F64) { tab.scroll_by(css("main"), 0.0, pixels) }
+
+test "the whole stage is in the window when a storm starts, whatever the screen" {
+  set_time_limit(120s)
+  (across, down) = each((1366, 650), (820, 1180), (390, 660), (320, 480), (844, 340), (700, 500))
+  tab = open_with(fresh, width: across, height: down)
+  tab.click("Show an example: Falls too slowly")
+  wait(100ms)
+  expect_in_window(tab, css("#stage"), across, down)
+  tab.click("Begin the watch")
+  wait(100ms)
+  expect_in_window(tab, css("#stage"), across, down)
+  expect not tab.overflows_horizontally(css("html"))
+}
+
+test "the storm waits while the tab is hidden" {
+  tab = open_with(fresh)
+  tab.click("Begin the watch")
+  wait(1s)
+  tab.hide()
+  wait(1m)
+  tab.show()
+  wait(5s)
+  expect heading(tab) == "Watch the hail"
+}
+
+test "on a busy machine the storm slows down, so that no frame skips more than 0.05 seconds" {
+  tab = open_with(fresh)
+  tab.click("Begin the watch")
+  tab.set_frame_rate(4)
+  wait(500ms)
+  before = clock_of(tab)
+  wait(2s)
+  expect (clock_of(tab) - before).is_near(8.0 * 6.0, 1e-6)
+}
 
 test "a storm that's scrolled away waits, and goes on from there once the stage is back" {
   set_time_limit(120s)
@@ -140,4 +177,46 @@ test "a storm that comes back frozen doesn't wait, even in a window that's too s
   expect tab.count(css(".waiting > *")) == 0
   tab.press("1")
   expect heading(tab) == "It got away"
+}
+
+test "a notice that's still showing is hidden once a storm starts" {
+  miss = Outcome { kind: :slow_fall, level: 1, is_caught: false }
+  tab = open_with(Record { seed: 1, outcomes: List.filled(12, miss) })
+  tab.click("Your reading")
+  tab.click("Copy to share")
+  expect tab.is_visible("Your reading is on the clipboard.")
+  tab.click("Keep watching")
+  expect not tab.is_visible("Your reading is on the clipboard.")
+}
+
+test "the notice of a failed save doesn't cover the numbers in the next storm" {
+  tab = open_with(fresh, width: 568, height: 320)
+  tab.set_storage_full(true)
+  tab.press("n")
+  wait_for_freeze()
+  tab.click("Stone 5")
+  expect tab.is_visible(role(:alert))
+  tab.press("n")
+  wait_for_freeze()
+  expect not tab.is_visible(role(:alert))
+  tab.click("Stone 5")
+  expect tab.is_visible(role(:alert))
+}
+
+test "nothing new appears during a storm, whatever the player or the storage does" {
+  set_time_limit(120s)
+  tab = open_with(fresh)
+  tab.set_storage_full(each(false, true))
+  tab.press("n")
+  shown = tab.screen()
+  always(
+    () => tab.screen().replace("sound on", "sound off") == shown,
+    () => {
+      for key in ["m", "n", "r", "z", "1", "escape", "tab"] { tab.press(key) }
+      tab.hover(css("header button"))
+      wait(2s)
+      tab.click(css("header button"))
+      wait(1s)
+    },
+  )
 }

@@ -1,6 +1,7 @@
-import test_tabs { css, wait }
+import test_tabs { css, role, wait }
 import ../helpers {
-  culprit_number, fresh, heading, next_round, open_with, saved_in, wait_for_freeze,
+  after_answers, culprit_number, fresh, heading, next_round, open_with, saved_in, uneven,
+  wait_for_freeze,
 }
 import ../record { Record }
 
@@ -43,4 +44,11 @@ test "a number that's pressed during the replay isn't a second answer" {
   tab.press("1")
   tab.press("2")
   expect saved_in(tab).outcomes.size == 1 and tab.count(css(".account")) == 1
+}
+
+test "no key starts a storm behind a dialog" {
+  tab = open_with(after_answers(uneven, seed: 4, storms: 13))
+  tab.click(each("Start over", "Your reading"))
+  tab.press("n")
+  expect tab.is_visible(role(:dialog)) and heading(tab) == "One stone will cheat"
 }

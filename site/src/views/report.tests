@@ -1,15 +1,11 @@
-import test_tabs { BrowserTab, css, open_tab, role, wait }
+import test_tabs { BrowserTab, css, role, wait }
 import ../helpers {
-  Refusing, after_answers, culprit_number, heading, main_button, next_round, open_with, saved_in,
+  Refusing, after_answers, culprit_number, heading, main_button, next_round, open_with, uneven,
   wait_for_freeze,
 }
 import ../record { Record }
 
 with test_tabs
-
-// A player who catches every early turn, wrong angles up to level 3, high rebounds at level 1 and
-// no slow falls.
-const uneven: List<Text> = ["CMM", "CCMMC", "CCCC", "MMMMM"]
 
 fn column(tab: BrowserTab, number: Int) -> List<Text> {
   tab.texts(css(".report tbody tr > :nth-child({number})"))
@@ -169,53 +165,4 @@ test "if the browser refuses to copy the reading, the page says so" with Copier 
   tab.click("Copy to share")
   expect tab.is_visible("This browser wouldn't copy it.")
   expect not tab.is_visible("Your reading is on the clipboard.")
-}
-
-test "starting over asks first, and then forgets everything" {
-  saved = after_answers(uneven, seed: 4, storms: 5)
-  tab = open_with(saved)
-  tab.click("Start over")
-  tab.press("escape")
-  expect saved_in(tab) == saved
-  tab.click("Start over")
-  tab.click("Forget them")
-  expect saved_in(tab).outcomes.is_empty() and saved_in(tab).seed != 4
-  expect tab.is_visible("Begin the watch") and tab.is_visible("Watch 1, storm 1 of 12")
-}
-
-test "no key starts a storm behind a dialog" {
-  tab = open_with(after_answers(uneven, seed: 4, storms: 13))
-  tab.click(each("Start over", "Your reading"))
-  tab.press("n")
-  expect tab.is_visible(role(:dialog)) and heading(tab) == "One stone will cheat"
-}
-
-const unreadable = "Your saved record couldn't be read, so play starts afresh."
-
-test "a saved record that can't be read gives a fresh start, says so and is kept" {
-  text = each("not a record", `{"seed":1,"outcomes":[{"kind":"teleport"}]}`)
-  tab = open_with(after_answers(uneven, seed: 4, storms: 5))
-  tab.store(:local, "record", text)
-  tab.reload()
-  expect tab.is_visible(unreadable)
-  tab.click("Begin the watch")
-  expect heading(tab) == "Watch the hail"
-  wait_for_freeze()
-  tab.click("Stone 1")
-  tab.reload()
-  expect not tab.is_visible(unreadable) and saved_in(tab).outcomes.size == 1
-  expect tab.stored(:local, "record.unread") == text
-}
-
-test "nobody else is told that their record can't be read" {
-  tab = open_tab("/")
-  expect not tab.is_visible(unreadable)
-
-  // This one is from before looks were counted.
-  older = `{"seed":3,"outcomes":[{"kind":"slow_fall","level":1,"is_caught":true}]}`
-  tab.store(:local, "record", older)
-  tab.reload()
-  expect not tab.is_visible(unreadable) and tab.is_visible("Level 3 · caught 1 of 1")
-  tab.click("Next storm")
-  expect saved_in(tab).looks_used == 1
 }

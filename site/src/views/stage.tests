@@ -1,31 +1,12 @@
 import random
-import test_tabs { BrowserTab, css, role, wait }
+import test_tabs { BrowserTab, css, wait }
 import ../dice { roll }
 import ../helpers { fresh, heading, next_round, on_canvas, open_with, saved_in, wait_for_freeze }
 import ../physics { storm_ticks }
 import ../pointers { point_mouse, press_at }
-import ../record { Outcome, Record }
+import ../record { Record }
 
 with test_tabs
-
-fn expect_in_window(tab: BrowserTab, target: Str, across: Int, down: Int) {
-  box = tab.bounding_box(target)
-  expect box.x >= 0.0 and box.x + box.width <= F64(across)
-  expect box.y >= -0.5 and box.y + box.height <= F64(down) + 0.5
-}
-
-test "the whole stage is in the window when a storm starts, whatever the screen" {
-  set_time_limit(120s)
-  (across, down) = each((1366, 650), (820, 1180), (390, 660), (320, 480), (844, 340), (700, 500))
-  tab = open_with(fresh, width: across, height: down)
-  tab.click("Show an example: Falls too slowly")
-  wait(100ms)
-  expect_in_window(tab, css("#stage"), across, down)
-  tab.click("Begin the watch")
-  wait(100ms)
-  expect_in_window(tab, css("#stage"), across, down)
-  expect not tab.overflows_horizontally(css("html"))
-}
 
 // A new canvas is 300 by 150.
 test "a stage that's 300 pixels wide shows the whole scene, down to the snow" {
@@ -93,59 +74,6 @@ test "the replay's controls have room under the stage, whatever the window's sha
       }
     }
   }
-}
-
-test "on a phone, a finger catches the stone under it, and the replay is in the window" {
-  (tab, dealt) = (open_with(fresh, width: 320, height: 480), next_round(fresh))
-  tab.click("Begin the watch")
-  wait_for_freeze()
-  expect_in_window(tab, css(".lineup"), 320, 480)
-  press_at(tab, :in_scene(dealt.false_flight()[storm_ticks].position), pointer: :finger)
-  wait(100ms)
-  expect heading(tab) == "Caught it"
-  expect_in_window(tab, css("#stage"), 320, 480)
-}
-
-test "a notice that's still showing is hidden once a storm starts" {
-  miss = Outcome { kind: :slow_fall, level: 1, is_caught: false }
-  tab = open_with(Record { seed: 1, outcomes: List.filled(12, miss) })
-  tab.click("Your reading")
-  tab.click("Copy to share")
-  expect tab.is_visible("Your reading is on the clipboard.")
-  tab.click("Keep watching")
-  expect not tab.is_visible("Your reading is on the clipboard.")
-}
-
-test "the notice of a failed save doesn't cover the numbers in the next storm" {
-  tab = open_with(fresh, width: 568, height: 320)
-  tab.set_storage_full(true)
-  tab.press("n")
-  wait_for_freeze()
-  tab.click("Stone 5")
-  expect tab.is_visible(role(:alert))
-  tab.press("n")
-  wait_for_freeze()
-  expect not tab.is_visible(role(:alert))
-  tab.click("Stone 5")
-  expect tab.is_visible(role(:alert))
-}
-
-test "nothing new appears during a storm, whatever the player or the storage does" {
-  set_time_limit(120s)
-  tab = open_with(fresh)
-  tab.set_storage_full(each(false, true))
-  tab.press("n")
-  shown = tab.screen()
-  always(
-    () => tab.screen().replace("sound on", "sound off") == shown,
-    () => {
-      for key in ["m", "n", "r", "z", "1", "escape", "tab"] { tab.press(key) }
-      tab.hover(css("header button"))
-      wait(2s)
-      tab.click(css("header button"))
-      wait(1s)
-    },
-  )
 }
 
 test "a frozen storm is painted again at a new size, with each number on its stone" {
