@@ -63,13 +63,14 @@ aside { display: grid; gap: 1rem }
 }
 
 .stage canvas { position: absolute; inset: 0; width: 100%; height: 100% }
-.stage.hunting { cursor: crosshair }
+.hunting .stage { cursor: crosshair }
 
 /* While the hail falls, a finger that slips mustn't scroll the storm away. */
 .stage.falling { touch-action: none }
 
-/* No notice may lie over the stage, or the numbers under it, until the storm has been answered. */
-body:has(.hunting) :is(.toasts, .floating-panel, #notices) { visibility: hidden }
+/* No notice may lie over the stage, or the numbers under it, until the storm has been answered.
+   Stet puts #notices after the page, or else in a dialog that's open. */
+.hunting :is(.toasts, .floating-panel, #notices), .hunting ~ #notices { visibility: hidden }
 
 /* This covers the screen, and has its words at the foot. Its view gives it its place and size. */
 .waiting {

@@ -8,6 +8,7 @@ import ./presses
 import ./record
 import ./scene
 import ./sound
+import ./theater
 import ./ticker
 import ./views/controls { Controls }
 import ./views/keys { KeyHints }
@@ -42,7 +43,7 @@ task run_ticker { await ticker.run() }
 view Page() {
   live sound_label = if sound.is_muted { "Turn the sound on" } else { "Turn the sound off" }
 
-  <div class="game dark" on.keydown={keys.press(event)}>
+  <div class="game dark" class.hunting={theater.is_hunting} on.keydown={keys.press(event)}>
     <header>
       <h1>"The Impossible Hailstone"</h1>
       <WatchDots/>

@@ -36,9 +36,6 @@ pub fn Camera.approached(self, closeness: F64) -> Camera {
   Camera { corner: @corner * share, span: width + (@span - width) * share }
 }
 
-// Where a point appears, in a picture of the scene's own size.
-pub fn Camera.project(self, point: Vector) -> Vector { (point - @corner) * (width / @span) }
-
 pub fn Camera.sees(self, point: Vector, margin: F64 = 0.0) -> Bool {
   margin <= point.x - @corner.x <= @span - margin
     and margin <= point.y - @corner.y <= @span * aspect - margin

@@ -1,6 +1,7 @@
 // Steps for the page's tests. A test chooses its storms by saving a record before the page opens.
 import json
 import test_tabs { BrowserTab, css, open_blank_tab, wait }
+import ./camera { Camera }
 import ./copier { Copier }
 import ./dealer
 import ./level { Level }
@@ -88,6 +89,11 @@ pub fn culprit_number(dealt: Round) -> Int {
 }
 
 pub fn innocent_number(dealt: Round) -> Int { culprit_number(dealt) % 9 + 1 }
+
+// Where a point appears through a camera, in a picture of the scene's own size.
+pub fn project(shot: Camera, point: Vector) -> Vector {
+  (point - shot.corner) * (960.0 / shot.span)
+}
 
 // A point of the whole scene, in pixels from the corner of the canvas.
 pub fn on_canvas(tab: BrowserTab, point: Vector) -> Vector {

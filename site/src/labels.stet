@@ -14,12 +14,12 @@ const distances = [5.0, 15.0, 28.0, 44.0, 64.0, 90.0, 130.0, 190.0]
 const gap_between = 3
 
 // A disc that labels should keep off. One would go `cost` pixels out of its way to do so.
-data Obstacle { disc: Disc, cost: F64 }
+data Keepout { disc: Disc, cost: F64 }
 
 // The labels when the replay has ended.
 pub fn lay_out(review: Review, framing: Framing) -> Sheet {
   end = F64(replay.last_tick(review.round))
-  avoided = obstacles(review, framing)
+  avoided = keepouts(review, framing)
   var page = blank(framing)
   if framing.parting.is_moved() {
     places = places_for_note(page, if framing.parting.drift == 0.0 { :moved } else { :spread })
@@ -129,7 +129,7 @@ fn liking(topic: Topic, review: Review, framing: Framing) -> Vector {
 }
 
 // A label is best near its subject, on the side that it likes, with nothing under it or in between.
-fn cost(label: Label, subject: Disc, liked: Vector, avoided: [Obstacle]) -> F64 {
+fn cost(label: Label, subject: Disc, liked: Vector, avoided: [Keepout]) -> F64 {
   end = label.nearest_to(subject.center)
   reach = end - subject.center
   dislike = 6.0 * (1.0 - reach.dot(liked) / max(reach.length(), 1.0))
@@ -141,11 +141,11 @@ fn cost(label: Label, subject: Disc, liked: Vector, avoided: [Obstacle]) -> F64 
   reach.length() + dislike + 15.0 * F64(crossed) + cost_of_covering(label, avoided)
 }
 
-fn cost_of_covering(label: Label, avoided: [Obstacle]) -> F64 {
+fn cost_of_covering(label: Label, avoided: [Keepout]) -> F64 {
   avoided.sum(it => if label.covers(it.disc) { it.cost } else { 0.0 })
 }
 
-fn obstacles(review: Review, framing: Framing) -> List<Obstacle> {
+fn keepouts(review: Review, framing: Framing) -> List<Keepout> {
   round = review.round
   (start, end) = (round.violation.start, replay.last_tick(round))
   run_up = round.honest[replay.first_tick(round)..start].map(stone => stone.position)
@@ -153,7 +153,7 @@ fn obstacles(review: Review, framing: Framing) -> List<Obstacle> {
     + round.false_flight()[start..=end].map(stone => stone.position)
   subjects = Topic.all.filter_map(topic => subject_of(topic, review, F64(end), framing))
     + [stone_at(round.honest[end].position, framing)]
-  run_up.map(point => Obstacle { disc: mark_at(point, framing), cost: 2.0 })
-    + paths.map(point => Obstacle { disc: mark_at(point, framing), cost: 60.0 })
-    + subjects.map(disc => Obstacle { disc, cost: 2000.0 })
+  run_up.map(point => Keepout { disc: mark_at(point, framing), cost: 2.0 })
+    + paths.map(point => Keepout { disc: mark_at(point, framing), cost: 60.0 })
+    + subjects.map(disc => Keepout { disc, cost: 2000.0 })
 }

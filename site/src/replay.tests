@@ -1,7 +1,7 @@
 import random
 import test_tabs { BrowserTab, TestColor, css, wait }
 import ./helpers {
-  all_missed_at, finished_replay, fresh, innocent_number, next_round, on_canvas, open_with,
+  all_missed_at, finished_replay, fresh, innocent_number, next_round, on_canvas, open_with, project,
   saved_in, stage_width, wait_for_freeze,
 }
 import ./level { Level }
@@ -25,7 +25,7 @@ fn after_a_miss() -> BrowserTab {
 }
 
 fn color_seen(tab: BrowserTab, shot: Camera, point: Vector) -> TestColor {
-  pixel = on_canvas(tab, shot.project(point))
+  pixel = on_canvas(tab, project(shot, point))
   tab.color_at(css("#hail"), pixel.x, pixel.y)
 }
 
@@ -35,7 +35,7 @@ fn is_gold(color: TestColor) -> Bool { color.r > 200 and color.g > 180 and color
 
 // A hollow mark has a dark middle, and a rim that's green.
 fn has_hollow_mark(tab: BrowserTab, shot: Camera, point: Vector) -> Bool {
-  pixel = on_canvas(tab, shot.project(point))
+  pixel = on_canvas(tab, project(shot, point))
   (middle, rim) = (color_seen(tab, shot, point), tab.color_at(css("#hail"), pixel.x + 4.5, pixel.y))
   middle.a == 255 and middle.g < 60 and rim.g > 140 and rim.r < 140
 }

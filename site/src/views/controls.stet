@@ -1,5 +1,4 @@
-// The strip under the stage. Nothing is ever laid over the stage itself, where it could hide a
-// cheat.
+// The strip under the stage. Its controls are kept off the stage, where they could hide a cheat.
 import icons { Icon }
 import ../opened_link
 import ../physics { storm_ticks }

@@ -39,8 +39,8 @@ live last_labels = if theater.stage is :review(review) {
 // A reset of the browser's graphics wipes the canvases. This counts the times that one came back.
 var restorations = 0
 
-// Everything that a picture depends on. It's painted again only when this changes.
-data Look {
+// Everything that a layer's picture depends on. It's painted again only when this changes.
+data Picture {
   scene_count: Int,
   restorations: Int,
   pixels_wide: Int,
@@ -49,14 +49,20 @@ data Look {
   pointed_at: StoneIndex? = none,
 }
 
+type Layer { canvas: HTMLCanvasElement, painted: Picture? = none }
+
 pub view Stage() {
-  <div id="stage" class="stage" class.hunting={theater.is_hunting} class.falling={sight.is_falling}>
-    <canvas id="scenery" aria-hidden="true" on.mount={await keep_scenery_painted(element)}></canvas>
+  <div
+    id="stage"
+    class="stage"
+    class.falling={sight.is_falling}
+    on.mount={await keep_measured_and_painted()}
+  >
+    <canvas id="scenery" aria-hidden="true"></canvas>
     <canvas
       id="hail"
       role="img"
       aria-label="Hail falls on an ice citadel"
-      on.mount={await keep_hail_painted(element)}
       on.pointerdown={
         if event.button == 0 and aim_of(event).stone() is some(stone) {
           presses.begin(event, stone: stone)
@@ -80,43 +86,38 @@ fn Aim.stone(self) -> StoneIndex? {
   picking.stone_near(theater.stage.flights(), theater.clock, @point, @reach)
 }
 
-fn keep_scenery_painted(canvas: HTMLCanvasElement) {
-  canvas.on_contextrestored(_ => @restorations += 1)
-  var painted: Look? = none
+fn keep_measured_and_painted() {
+  var back = Layer(document.element("canvas#scenery"))
+  var front = Layer(document.element("canvas#hail"))
   loop {
     _ = await Window.next_frame()
-    look = Look {
+
+    // This comes first, since a replay's camera and labels are laid out for the stage's width.
+    playback.set_stage_width(front.canvas.client_width)
+
+    still = Picture {
       scene_count: theater.scene_count,
       restorations: @restorations,
-      pixels_wide: pixels_across(canvas),
+      pixels_wide: pixels_across(front.canvas),
       shot: playback.framing.camera,
     }
 
-    if painted == look { continue }
-    scenery.paint(clean_pen(canvas, look), theater.stage.citadel())
-    painted = look
+    moving = Picture { ..still, clock: theater.clock, pointed_at: @pointed_at }
+    if back.begin_painting(still) is some(pen) { scenery.paint(pen, theater.stage.citadel()) }
+    if front.begin_painting(moving) is some(pen) { paint_hail(pen) }
   }
 }
 
-fn keep_hail_painted(canvas: HTMLCanvasElement) {
+fn Layer.new(canvas: HTMLCanvasElement) -> Layer {
   canvas.on_contextrestored(_ => @restorations += 1)
-  var painted: Look? = none
-  loop {
-    _ = await Window.next_frame()
-    playback.set_stage_width(canvas.client_width)
-    look = Look {
-      scene_count: theater.scene_count,
-      restorations: @restorations,
-      pixels_wide: pixels_across(canvas),
-      shot: playback.framing.camera,
-      clock: theater.clock,
-      pointed_at: @pointed_at,
-    }
+  Layer { canvas }
+}
 
-    if painted == look { continue }
-    paint_hail(clean_pen(canvas, look))
-    painted = look
-  }
+// Returns a pen for the wiped canvas, or none if that already has this picture.
+fn Layer.begin_painting(edit self, picture: Picture) -> Pen? {
+  if @painted == picture { return none }
+  @painted = picture
+  clean_pen(@canvas, picture)
 }
 
 fn paint_hail(pen: Pen) {
@@ -146,13 +147,13 @@ fn pixels_across(canvas: HTMLCanvasElement) -> Int {
 }
 
 // Wipes the canvas, and returns a pen that draws on it in the scene's units.
-fn clean_pen(canvas: HTMLCanvasElement, look: Look) -> Pen {
-  pixels_high = (F64(look.pixels_wide) * height / width).to_int_clamped(1, 4096)
-  if canvas.width != look.pixels_wide { canvas.width = look.pixels_wide }
+fn clean_pen(canvas: HTMLCanvasElement, picture: Picture) -> Pen {
+  pixels_high = (F64(picture.pixels_wide) * height / width).to_int_clamped(1, 4096)
+  if canvas.width != picture.pixels_wide { canvas.width = picture.pixels_wide }
   if canvas.height != pixels_high { canvas.height = pixels_high }
 
   pen = canvas.get_context("2d") else panic("this browser has no 2D canvas")
-  (scale, corner) = (F64(look.pixels_wide) / look.shot.span, look.shot.corner)
+  (scale, corner) = (F64(picture.pixels_wide) / picture.shot.span, picture.shot.corner)
   pen.set_transform(scale, 0, 0, scale, -corner.x * scale, -corner.y * scale)
   pen.clear_rect(0, 0, width, height)
   pen.global_alpha = 1
