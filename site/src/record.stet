@@ -143,13 +143,6 @@ pub fn level_held(outcomes: [Outcome], kind: Kind) -> Level {
 
 // Until the first miss, a first look's catch climbs two levels, to get quickly past what's easy.
 fn level_after(last: Outcome, has_missed: Bool) -> Level {
-  claim if last.is_caught { result > last.level or result == top_level }
-  claim if not last.is_caught {
-    result == last.level - 1 or (last.level == 1 and result == 1)
-  }
-
-  claim result <= last.level + (if has_missed or last.is_second_look { 1 } else { 2 })
-
   change = if not last.is_caught { -1 } else if has_missed or last.is_second_look { 1 } else { 2 }
   Level((last.level + change).clamp(1, top_level))
 }

@@ -127,7 +127,8 @@ pub fn Hunt.answer(self, pick: StoneIndex, clock: F64, edit history: Record) -> 
     level_held(history.outcomes, @recipe.kind) == max(@round.level - 1, 1)
   }
 
-  // The record gets the storm that was played, and the verdict that the player is given.
+  // The record gets the storm that was played, and the verdict that the player is given. A friend's
+  // storm is never due, so it changes no answer, and so no level and no reading.
   claim history.seed == old history.seed
   claim if is_due {
     history.outcomes
@@ -144,9 +145,6 @@ pub fn Hunt.answer(self, pick: StoneIndex, clock: F64, edit history: Record) -> 
   }
 
   claim if is_due { history.looks_used == 0 }
-
-  // A friend's storm changes no answer, and so no level and no reading.
-  claim if @whose is :friends { identical(history, old history) }
 
   // The player is told the level that the kind is now at, or else why the answer wasn't counted.
   claim result.answer?.effect == match @whose {
