@@ -115,6 +115,12 @@ the same headline, watches and points.
   other may be charged one look between them. One that's killed may lose its last minute of saves.
 - The cheat isn't equally likely in each place. It wears 5 in about 8% of rounds, and 2 or 8 in
   about 13% each.
+- In a short window, the first screen opens scrolled past the stage.
+- Forced colors, as in Windows' high contrast, hide the reading's bars, the watch's dots and the
+  levels' rungs.
+- Shortcuts follow the letter, and not the key. So on a Russian layout, the N key does nothing.
+- In mid-replay, a label can pass over the cheat or blink out.
+- A miss and then two catches of each kind still read "The hail has kept its secrets".
 - In a gutter, `step` frees a stone from one face at a time, so its rim can sink about 4 units into
   the other, and rest 3 deep. That's the same for every stone.
 
