@@ -195,6 +195,9 @@ A *round* is a storm with its cheat. Here a stone is 18 units wide, a tick is 1/
   they caught 76% and 35%.
 - The page goes by what the browser says is on the screen. It can't tell if another window covers
   the stage, or the system's magnifier leaves some of it out. An edge may be out by under a pixel.
+- On a pinched page that's scrolled to its very end, Chromium can leave "Go back to it" a pixel or
+  two short, and it takes a second press. That happens at just under 1.2 times in a window of 1280
+  by 800, so test/pinches.py fails there in a few runs out of a hundred.
 - The stage doesn't shrink to fit a window that's under about 216 pixels high, so a storm waits
   there. Its look is used as it begins all the same, and a reload doesn't give that back.
 - A storm can move on for a frame or so before the browser notices that its graphics were reset. A
